@@ -1,0 +1,33 @@
+// The controller. Its scan cycle runs once a tick, and sees the sorter only through Hardware.
+import ./hardware { Hardware }
+import ./machine { Layout, Speed, travel_per_tick }
+import ./motion { Plan }
+import ./odometer { Odometer }
+import ./ring { Ring }
+
+pub type Driver {
+  plan: Plan,
+  odometer: Odometer,
+  ring: Ring,
+  last_travel: Int = 0,  // how far the loop was told to go in the last tick
+}
+
+pub fn Driver.new(layout: Layout, speed: Speed) -> Driver {
+  Driver {
+    plan: Plan.new(speed),
+    odometer: Odometer.new(layout.carriers),
+    ring: Ring.new(layout.carriers),
+  }
+}
+
+pub fn Driver.request_speed(edit self, speed: Speed) { @plan.request_speed(speed) }
+
+pub fn Driver.tick(edit self) {
+  @odometer.update(@last_travel, Hardware.read_tag())
+  while @odometer.take_step() { @ring.advance() }
+
+  speed = @plan.speed()
+  Hardware.drive(speed)
+  @last_travel = travel_per_tick(speed)
+  @plan.advance()
+}

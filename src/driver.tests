@@ -1,0 +1,24 @@
+import ./machine { mm, pitch }
+import ./plant { Conditions, MissPercent, Plant }
+
+const layout = Layout { feeds: 2, chutes: 3, carriers: 30 }
+
+test "whenever the driver is sure where the loop is, it's right to within 40 mm" (
+  first: Speed,
+  second: Speed,
+  missed: MissPercent,
+  seed: Int,
+) {
+  var plant = Plant.new(Conditions { layout, missed, seed }), driver = Driver.new(layout, first)
+  driver.request_speed(second)
+  for _ in 0..10_000 {
+    with Hardware = edit plant { driver.tick() }
+    if driver.odometer.overshoot() is some(overshoot) and overshoot >= 0 {
+      believed = driver.ring.head * pitch + overshoot
+      lap = layout.carriers * pitch
+      expect ((plant.distance - believed + lap / 2).floor_mod(lap) - lap / 2).abs() <= 40 * mm
+    }
+
+    plant.advance()
+  }
+}
