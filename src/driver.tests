@@ -9,7 +9,8 @@ test "whenever the driver is sure where the loop is, it's right to within 40 mm"
   missed: MissPercent,
   seed: Int,
 ) {
-  var plant = Plant.new(Conditions { layout, missed, seed }), driver = Driver.new(layout, first)
+  var plant = Plant.new(Conditions { layout, missed, seed }, [], 1)
+  var driver = Driver.new(layout, first)
   driver.request_speed(second)
   for _ in 0..10_000 {
     with Hardware = edit plant { driver.tick() }

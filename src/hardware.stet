@@ -1,10 +1,23 @@
 // All that the driver can sense and command. A sensor that misses a reading gives none.
 import ./machine { Speed }
 
+// Each word has a bit for each feed.
+pub data FeedSignals {
+  eyes: u64 = 0,   // a parcel is blocking the eye. The eye sees all of a parcel, or none of it
+  gates: u64 = 0,  // a parcel is standing at the gate
+}
+
+pub fn feed_bit(feed: Size) -> u64 { u64(1) << feed }
+
 pub port Hardware {
   // Sets the loop's speed for the coming tick.
   drive(speed: Speed)
 
   // The carrier that passed the tag reader in the last tick.
   read_tag() -> Size?
+
+  read_feeds() -> FeedSignals
+
+  // Runs the parcel at the gate back, and past the eye again.
+  remeasure(feed: Size)
 }

@@ -28,6 +28,9 @@ pub const max_length = 1200
 // A longer parcel needs two carriers.
 pub const max_single_length = 500
 
+// Every belt, on a feed or on a carrier, runs at 2 m/s.
+pub const belt_travel_per_tick = 2000 * tick_ms
+
 // A feed or a chute is this many positions downstream of its transmitter.
 pub const warning = 3
 

@@ -1,40 +1,93 @@
 // The simulated sorter. It knows where everything really is, and shares nothing with the driver
 // but the data sheet and the port.
+part plant/feeds
+
 import random
-import ./hardware { Hardware }
-import ./machine { Layout, Speed, max_slip, pitch, travel_per_tick }
+import ./hardware { FeedSignals, Hardware, feed_bit }
+import ./machine { Layout, Speed, belt_travel_per_tick, max_slip, mm, pitch, travel_per_tick }
+import ./wave { Parcel, Rate }
 
 // Above this, a run could wait almost forever for a few good readings in a row.
 pub type MissPercent = Decimal(2) where 0 <= it <= 90
 
 pub data Conditions {
   layout: Layout,
-  missed: MissPercent, // how often each sensor misses a reading
+  missed: MissPercent,  // how often each sensor misses a reading
   seed: Int,
 }
+
+// The things that a driver must never cause.
+pub table Breach    | text: Str {
+  no_parcel_at_gate | "a feed was started with no parcel at its gate"
+}
+
+data Event { tick: Int, action: Action }
+
+type Action = eye_changes(feed: Size) | reaches_gate(feed: Size)
 
 pub type Plant {
   conditions: Conditions,
   rng: random.Rng,
   pub readonly now: Size = 0,
+  events: Heap<Event> = Heap(),
+  pub readonly breach: Breach? = none,  // the first, if there's been one
 
   // The loop
   speed: Speed = 0,
   slip: Int = 0,
-  pub readonly distance: Int = 0, // how far it has gone since carrier 0 was at the tag reader
+  pub readonly distance: Int = 0,  // how far it has gone since carrier 0 was at the tag reader
   tags_passed: Size = 0,
   tag: Size? = none,
+
+  // The feeds
+  parcels: List<Parcel>,
+  rate: Rate,
+  taken: Size = 0,  // how many parcels the feeds have taken
+  next_arrival: Int = 0,
+  idle_feeds: Deque<Size>,
+  on_feed: List<Size>,  // the index of each feed's latest parcel
+  signals: FeedSignals = FeedSignals {},
 }
 
-pub fn Plant.new(conditions: Conditions) -> Plant {
-  Plant { conditions, rng: random.stream(conditions.seed, 0) }
+pub fn Plant.new(conditions: Conditions, take parcels: List<Parcel>, rate: Rate) -> Plant {
+  layout = conditions.layout
+  Plant {
+    conditions,
+    rng: random.stream(conditions.seed, 0),
+    parcels,
+    rate,
+    idle_feeds: Deque.of(List.filled_by(layout.feeds, feed => Size(feed))),
+    on_feed: List.filled(layout.feeds, Size(0)),
+  }
 }
 
 // Runs for one tick.
 pub fn Plant.advance(edit self) {
   @now += 1
   @move_loop()
+  while @next_due() is some(action) { @perform(action) }
+  @fill_feeds()
 }
+
+fn is_earlier(a: Event, b: Event) -> Bool { a.tick < b.tick }
+
+fn Plant.schedule(edit self, delay: Int, action: Action) {
+  @events.push(Event { tick: @now + delay, action }, is_earlier)
+}
+
+fn Plant.next_due(edit self) -> Action? {
+  if (try @events.peek()).tick > @now { return none }
+  @events.pop(is_earlier)?.action
+}
+
+fn Plant.perform(edit self, action: Action) {
+  match action {
+    :eye_changes(feed) => @signals.eyes ^= feed_bit(feed)
+    :reaches_gate(feed) => @signals.gates |= feed_bit(feed)
+  }
+}
+
+fn Plant.trip(edit self, breach: Breach) { @breach = @breach else breach }
 
 // The slip stays the same for this many carriers, so that its error builds up.
 const slip_period = 16
@@ -55,4 +108,8 @@ pub Plant is Hardware {
   fn drive(edit self, speed: Speed) { @speed = speed }
 
   fn read_tag(self) -> Size? { @tag }
+
+  fn read_feeds(self) -> FeedSignals { @signals }
+
+  fn remeasure(edit self, feed: Size) { @run_back(feed) }
 }
