@@ -1,5 +1,6 @@
-import ./machine { mm, pitch }
+import ./machine { Length, mm, pitch }
 import ./plant { Conditions, MissPercent, Plant }
+import ./wave { Parcel }
 
 const layout = Layout { feeds: 2, chutes: 3, carriers: 30 }
 
@@ -21,5 +22,25 @@ test "whenever the driver is sure where the loop is, it's right to within 40 mm"
     }
 
     plant.advance()
+  }
+}
+
+type CruisingSpeed = Speed where it >= 500
+
+test "parcels of any length land on their own carriers" (
+  lengths: [Length; 6],
+  first: Speed,
+  second: CruisingSpeed,
+  missed: MissPercent,
+  seed: Int,
+) {
+  parcels = lengths.map(length => Parcel { length, chute: 0 })
+  var plant = Plant.new(Conditions { layout, missed, seed }, parcels, 100_000)
+  var driver = Driver.new(layout, first)
+  driver.request_speed(second)
+  while plant.trips.count(trip => trip.merged_at is not none) < 4 {
+    with Hardware = edit plant { driver.tick() }
+    plant.advance()
+    expect plant.breach is none
   }
 }

@@ -43,3 +43,8 @@ pub fn Feeds.ready(self, feed: Size) -> Length? {
     none
   }
 }
+
+pub fn Feeds.launch(edit self, feed: Size, delay: Size) {
+  Hardware.launch(feed, delay)
+  @feeds[feed] = :unmeasured
+}

@@ -9,6 +9,11 @@ pub data FeedSignals {
 
 pub fn feed_bit(feed: Size) -> u64 { u64(1) << feed }
 
+pub type Motion = load
+
+// The carrier counts `delay` ticks, and then runs its belt.
+pub data Order { carrier: Size, delay: Size, motion: Motion }
+
 pub port Hardware {
   // Sets the loop's speed for the coming tick.
   drive(speed: Speed)
@@ -20,4 +25,11 @@ pub port Hardware {
 
   // Runs the parcel at the gate back, and past the eye again.
   remeasure(feed: Size)
+
+  // Sends the parcel at the gate onto the loop, starting in `delay` ticks. The nth parcel to be
+  // launched has the serial number n.
+  launch(feed: Size, delay: Size)
+
+  // Sends an order from the transmitter at this position.
+  transmit(position: Size, order: Order)
 }

@@ -31,6 +31,14 @@ pub const max_single_length = 500
 // Every belt, on a feed or on a carrier, runs at 2 m/s.
 pub const belt_travel_per_tick = 2000 * tick_ms
 
+// A carrier's belt runs for this long to take a parcel from a feed.
+pub const load_ticks = 40
+
+// How long a parcel takes from a feed's gate until its middle is on the loop, 500 mm away.
+pub fn launch_ticks(length: Length) -> Int {
+  (500 * mm + length * mm / 2).ceil_div(belt_travel_per_tick)
+}
+
 // A feed or a chute is this many positions downstream of its transmitter.
 pub const warning = 3
 

@@ -1,9 +1,9 @@
 // The simulated sorter. It knows where everything really is, and shares nothing with the driver
 // but the data sheet and the port.
-part plant/feeds
+part plant/belts, plant/feeds
 
 import random
-import ./hardware { FeedSignals, Hardware, feed_bit }
+import ./hardware { FeedSignals, Hardware, Motion, Order, feed_bit }
 import ./machine { Layout, Speed, belt_travel_per_tick, max_slip, mm, pitch, travel_per_tick }
 import ./wave { Parcel, Rate }
 
@@ -19,11 +19,25 @@ pub data Conditions {
 // The things that a driver must never cause.
 pub table Breach    | text: Str {
   no_parcel_at_gate | "a feed was started with no parcel at its gate"
+  out_of_range      | "an order was sent to a carrier that wasn't passing a transmitter"
+  carrier_busy      | "an order was sent to a carrier that already had one"
+  misplaced         | "a parcel missed the carriers that were ready for it"
+  collision         | "two parcels were put on one carrier"
+}
+
+// What really happened to a parcel that was launched.
+pub data Trip {
+  parcel: Size,  // its index in the wave
+  merged_at: Size? = none,
 }
 
 data Event { tick: Int, action: Action }
 
-type Action = eye_changes(feed: Size) | reaches_gate(feed: Size)
+type Action =
+  | eye_changes(feed: Size)
+  | reaches_gate(feed: Size)
+  | leaves_gate(feed: Size)
+  | merges(feed: Size, serial: Size)
 
 pub type Plant {
   conditions: Conditions,
@@ -38,6 +52,8 @@ pub type Plant {
   pub readonly distance: Int = 0,  // how far it has gone since carrier 0 was at the tag reader
   tags_passed: Size = 0,
   tag: Size? = none,
+  belts: List<Belt>,
+  pub readonly trips: List<Trip> = [],  // by serial number
 
   // The feeds
   parcels: List<Parcel>,
@@ -54,6 +70,7 @@ pub fn Plant.new(conditions: Conditions, take parcels: List<Parcel>, rate: Rate)
   Plant {
     conditions,
     rng: random.stream(conditions.seed, 0),
+    belts: List.filled(layout.carriers, Belt {}),
     parcels,
     rate,
     idle_feeds: Deque.of(List.filled_by(layout.feeds, feed => Size(feed))),
@@ -84,6 +101,8 @@ fn Plant.perform(edit self, action: Action) {
   match action {
     :eye_changes(feed) => @signals.eyes ^= feed_bit(feed)
     :reaches_gate(feed) => @signals.gates |= feed_bit(feed)
+    :leaves_gate(feed) => @idle_feeds.push_back(feed)
+    :merges(feed, serial) => @merge(feed, serial)
   }
 }
 
@@ -112,4 +131,8 @@ pub Plant is Hardware {
   fn read_feeds(self) -> FeedSignals { @signals }
 
   fn remeasure(edit self, feed: Size) { @run_back(feed) }
+
+  fn launch(edit self, feed: Size, delay: Size) { @launch_after(feed, delay) }
+
+  fn transmit(edit self, position: Size, order: Order) { @receive(position, order) }
 }

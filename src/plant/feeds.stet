@@ -28,7 +28,21 @@ fn Plant.measure(edit self, feed: Size, delay: Int) {
 }
 
 fn Plant.run_back(edit self, feed: Size) {
-  if (@signals.gates & feed_bit(feed)) == 0 { return @trip(:no_parcel_at_gate) }
-  @signals.gates &= ~feed_bit(feed)
+  @clear_gate(feed)
   @measure(feed, measuring_ticks)
+}
+
+fn Plant.launch_after(edit self, feed: Size, delay: Size) {
+  @clear_gate(feed)
+  if @breach is not none { return }
+
+  parcel = @on_feed[feed]
+  @schedule(delay, :leaves_gate(feed))
+  @schedule(delay + machine.launch_ticks(@parcels[parcel].length), :merges(feed, @trips.size))
+  @trips.push(Trip { parcel })
+}
+
+fn Plant.clear_gate(edit self, feed: Size) {
+  if (@signals.gates & feed_bit(feed)) == 0 { @trip(:no_parcel_at_gate) }
+  @signals.gates &= ~feed_bit(feed)
 }

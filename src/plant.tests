@@ -1,0 +1,76 @@
+// The plant is the judge in the driver's tests, so these play a bad driver by hand, to show that
+// it notices.
+
+// At 2 m/s, a step takes 70 ticks. The one feed's transmitter is at position 2.
+fn started(parcels: [Parcel]) -> Plant {
+  layout = Layout { feeds: 1, chutes: 2, carriers: 24 }
+  var plant = Plant.new(Conditions { layout, missed: 0, seed: 1 }, parcels, 100_000)
+  plant.speed = 2000
+  plant
+}
+
+// Runs until this carrier is at this position.
+fn Plant.run_to(edit self, carrier: Size, position: Int) {
+  while not 0 <= @distance_past(position, carrier, 0) < 11 * mm { @advance() }
+}
+
+// Sends the parcel at the gate to this carrier, and to the next as well if `is_pair`.
+fn Plant.board(edit self, carrier: Size, is_pair: Bool, late: Int = 0) {
+  @run_to(carrier, 2)
+  arrival = if is_pair { 245 } else { 210 }
+  for each in carrier..=carrier + Int(is_pair) {
+    @receive(2, Order { carrier: each, delay: arrival - 20, motion: :load })
+  }
+
+  @launch_after(0, arrival - machine.launch_ticks(@parcels[@on_feed[0]].length) + late)
+  @run_to(carrier, 7)
+}
+
+const short = Parcel { length: 500, chute: 0 }
+const long = Parcel { length: 1200, chute: 0 }
+
+test "a parcel that's well timed gets on, and one that's 150 mm late doesn't" {
+  is_long = each(false, true)
+  late = each(0, 15)
+  var plant = started([if is_long { long } else { short }])
+  plant.board(0, is_long, late)
+  expect plant.breach == if late == 0 { none } else { :misplaced }
+}
+
+test "a long parcel can't have just one carrier" {
+  var plant = started([long])
+  plant.board(0, false)
+  expect plant.breach == :misplaced
+}
+
+test "two parcels can't share a carrier" {
+  var plant = started([long, short])
+  plant.board(0, true)
+  plant.board(1, false)
+  expect plant.breach == :collision
+}
+
+test "a carrier only hears a transmitter that it's passing" {
+  (transmitter, carrier, is_heard) =
+    each((2, 3, true), (2, 4, true), (2, 5, false), (2, 2, false), (1, 4, false))
+  var plant = started([])
+  plant.run_to(3, 2)
+  plant.receive(transmitter, Order { carrier, delay: 1, motion: :load })
+  expect plant.breach == if is_heard { none } else { :out_of_range }
+}
+
+test "a carrier holds one order at a time" {
+  var plant = started([])
+  plant.run_to(0, 2)
+  for _ in 0..2 {
+    plant.receive(2, Order { carrier: 0, delay: 1, motion: :load })
+  }
+
+  expect plant.breach == :carrier_busy
+}
+
+test "a feed can't launch a parcel that isn't there" {
+  var plant = started([])
+  plant.launch_after(0, 1)
+  expect plant.breach == :no_parcel_at_gate
+}

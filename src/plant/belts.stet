@@ -1,0 +1,74 @@
+// The carriers: each is a belt that runs across the loop, with a receiver and a timer.
+part of plant
+
+// A transmitter is a rail that's long enough for two carriers. It reaches this far downstream of
+// its own position, and as far upstream of the position before.
+const rail_overhang = 200 * mm
+
+data Belt {
+  motion: Motion = :load,  // its latest order
+  starts_at: Int = 0,
+  stops_at: Int = 0,
+  cargo: Cargo = :nothing,
+}
+
+type Cargo = nothing | front(Rider) | back
+
+data Rider {
+  serial: Size,
+  is_long: Bool,
+  behind: Int,  // how far its middle is behind the middle of its front carrier
+}
+
+// How far a point that's `behind` a carrier's middle has gone past a position, the short way round.
+fn Plant.distance_past(self, position: Int, carrier: Size, behind: Int) -> Int {
+  lap = @belts.size * pitch
+  (@distance - (carrier + position) * pitch - behind + lap / 2).floor_mod(lap) - lap / 2
+}
+
+// The carrier that's under the point `upstream` of a position.
+fn Plant.carrier_under(self, position: Int, upstream: Int) -> Size {
+  (@distance + upstream - position * pitch + pitch / 2).floor_div(pitch).floor_mod(@belts.size)
+}
+
+fn Plant.receive(edit self, transmitter: Size, order: Order) {
+  past = @distance_past(transmitter, order.carrier, 0)
+  is_in_range = -pitch - rail_overhang <= past <= rail_overhang
+  if not (is_in_range and @conditions.layout.has_transmitter(transmitter)) {
+    return @trip(:out_of_range)
+  }
+
+  edit belt = @belts[order.carrier]
+  if belt.stops_at > @now { return @trip(:carrier_busy) }
+  belt.motion = order.motion
+  belt.starts_at = @now + order.delay
+  belt.stops_at = belt.starts_at + running_ticks(order.motion)
+}
+
+fn running_ticks(motion: Motion) -> Int {
+  match motion {
+    :load => machine.load_ticks
+  }
+}
+
+// Puts a parcel on whichever carriers are passing its feed.
+fn Plant.merge(edit self, feed: Size, serial: Size) {
+  length = @parcels[@trips[serial].parcel].length
+  position = machine.feed_transmitter(feed) + machine.warning
+  front = @carrier_under(position, -length * mm / 2)
+  back = @carrier_under(position, length * mm / 2)
+  is_long = length > machine.max_single_length
+  if back != (front + Int(is_long)) % @belts.size { return @trip(:misplaced) }
+
+  for carrier in [front, back] {
+    belt = @belts[carrier]
+    if belt.cargo is not :nothing { return @trip(:collision) }
+    is_loading = belt.motion is :load and belt.starts_at <= @now < belt.stops_at
+    if not is_loading { return @trip(:misplaced) }
+  }
+
+  @belts[back].cargo = :back
+  @belts[front].cargo =
+    :front(Rider { serial, is_long, behind: @distance_past(position, front, 0) })
+  @trips[serial].merged_at = @now
+}
