@@ -1,5 +1,5 @@
 // All that the driver can sense and command. A sensor that misses a reading gives none.
-import ./machine { Speed }
+import ./machine { Side, Speed }
 
 // Each word has a bit for each feed.
 pub data FeedSignals {
@@ -9,10 +9,13 @@ pub data FeedSignals {
 
 pub fn feed_bit(feed: Size) -> u64 { u64(1) << feed }
 
-pub type Motion = load
+pub type Motion = load | discharge(Side)
 
 // The carrier counts `delay` ticks, and then runs its belt.
 pub data Order { carrier: Size, delay: Size, motion: Motion }
+
+// A label may name a chute that doesn't exist.
+pub type Scan = no_read | label(chute: Size) | several_labels
 
 pub port Hardware {
   // Sets the loop's speed for the coming tick.
@@ -32,4 +35,10 @@ pub port Hardware {
 
   // Sends an order from the transmitter at this position.
   transmit(position: Size, order: Order)
+
+  // Reads the parcel that's under the scanner.
+  scan() -> Scan
+
+  // How many parcels this chute's packer has taken out so far.
+  count_packed(chute: Size) -> Size?
 }

@@ -34,6 +34,9 @@ pub const belt_travel_per_tick = 2000 * tick_ms
 // A carrier's belt runs for this long to take a parcel from a feed.
 pub const load_ticks = 40
 
+// A parcel falls from its carrier when its middle is this far from the belt's.
+pub const exit_run = 600 * mm
+
 // How long a parcel takes from a feed's gate until its middle is on the loop, 500 mm away.
 pub fn launch_ticks(length: Length) -> Int {
   (500 * mm + length * mm / 2).ceil_div(belt_travel_per_tick)
@@ -44,6 +47,7 @@ pub const warning = 3
 
 pub type FeedCount = Int where 1 <= it <= 64  // A feed's sensor is one bit of a 64-bit word.
 pub type ChuteCount = Int where 1 <= it <= 10_000
+pub type Capacity = Int where it >= 1  // how many parcels a chute holds
 pub type CarrierCount = Int where 2 <= it <= 100_000
 
 // Looking downstream.
@@ -53,13 +57,17 @@ pub table Side | sign: Int {
 }
 
 const feed_spacing = 5
-const chute_spacing = 3
+pub const chute_spacing = 3
 
 // The stations, in the order that a carrier meets them: the tag reader, the feeds, the scanner and
 // the gauge, the customer chutes in facing pairs, and the reject chute. Any other carriers are on
 // the return run. Feeds and chutes are numbered from 0 here, and from 1 for people.
-pub data Layout { feeds: FeedCount, chutes: ChuteCount, carriers: CarrierCount }
-  where carriers >= fewest_carriers(feeds, chutes)
+pub data Layout {
+  feeds: FeedCount,
+  chutes: ChuteCount,
+  carriers: CarrierCount,
+  chute_capacity: Capacity = 20,
+} where carriers >= fewest_carriers(feeds, chutes)
 
 // The shortest loop that has room for all the stations.
 pub fn fewest_carriers(feeds: FeedCount, chutes: ChuteCount) -> Int {

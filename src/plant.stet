@@ -1,10 +1,12 @@
 // The simulated sorter. It knows where everything really is, and shares nothing with the driver
 // but the data sheet and the port.
-part plant/belts, plant/feeds
+part plant/belts, plant/chutes, plant/feeds
 
 import random
-import ./hardware { FeedSignals, Hardware, Motion, Order, feed_bit }
-import ./machine { Layout, Speed, belt_travel_per_tick, max_slip, mm, pitch, travel_per_tick }
+import ./hardware { FeedSignals, Hardware, Motion, Order, Scan, feed_bit }
+import ./machine {
+  Layout, Length, Side, Speed, belt_travel_per_tick, max_slip, mm, pitch, travel_per_tick,
+}
 import ./wave { Parcel, Rate }
 
 // Above this, a run could wait almost forever for a few good readings in a row.
@@ -14,6 +16,7 @@ pub data Conditions {
   layout: Layout,
   missed: MissPercent,  // how often each sensor misses a reading
   seed: Int,
+  pack_ticks: Size = 2000,  // how long a packer takes over each parcel
 }
 
 // The things that a driver must never cause.
@@ -23,12 +26,20 @@ pub table Breach    | text: Str {
   carrier_busy      | "an order was sent to a carrier that already had one"
   misplaced         | "a parcel missed the carriers that were ready for it"
   collision         | "two parcels were put on one carrier"
+  torn              | "a long parcel's carriers didn't run together"
+  spilled           | "a parcel was discharged where there's no chute"
+  missorted         | "a parcel went down a customer chute that wasn't its own"
+  overfilled        | "a parcel was discharged to a full chute"
 }
+
+pub type Landing = customer(chute: Size) | reject
 
 // What really happened to a parcel that was launched.
 pub data Trip {
   parcel: Size,  // its index in the wave
   merged_at: Size? = none,
+  landing: Landing? = none,
+  repeat_laps: Size = 0,
 }
 
 data Event { tick: Int, action: Action }
@@ -38,6 +49,8 @@ type Action =
   | reaches_gate(feed: Size)
   | leaves_gate(feed: Size)
   | merges(feed: Size, serial: Size)
+  | belt_starts(carrier: Size)
+  | drops(carrier: Size, side: Side)
 
 pub type Plant {
   conditions: Conditions,
@@ -63,6 +76,10 @@ pub type Plant {
   idle_feeds: Deque<Size>,
   on_feed: List<Size>,  // the index of each feed's latest parcel
   signals: FeedSignals = FeedSignals {},
+
+  // The chutes
+  chutes: List<Chute>,
+  landed: Size = 0,
 }
 
 pub fn Plant.new(conditions: Conditions, take parcels: List<Parcel>, rate: Rate) -> Plant {
@@ -75,8 +92,11 @@ pub fn Plant.new(conditions: Conditions, take parcels: List<Parcel>, rate: Rate)
     rate,
     idle_feeds: Deque.of(List.filled_by(layout.feeds, feed => Size(feed))),
     on_feed: List.filled(layout.feeds, Size(0)),
+    chutes: List.filled(layout.chutes, Chute {}),
   }
 }
+
+pub fn Plant.is_finished(self) -> Bool { @landed == @parcels.size }
 
 // Runs for one tick.
 pub fn Plant.advance(edit self) {
@@ -103,6 +123,8 @@ fn Plant.perform(edit self, action: Action) {
     :reaches_gate(feed) => @signals.gates |= feed_bit(feed)
     :leaves_gate(feed) => @idle_feeds.push_back(feed)
     :merges(feed, serial) => @merge(feed, serial)
+    :belt_starts(carrier) => @start_belt(carrier)
+    :drops(carrier, side) => @drop(carrier, side)
   }
 }
 
@@ -135,4 +157,8 @@ pub Plant is Hardware {
   fn launch(edit self, feed: Size, delay: Size) { @launch_after(feed, delay) }
 
   fn transmit(edit self, position: Size, order: Order) { @receive(position, order) }
+
+  fn scan(edit self) -> Scan { @read_label() }
+
+  fn count_packed(edit self, chute: Size) -> Size? { @read_counter(chute) }
 }

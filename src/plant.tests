@@ -1,10 +1,12 @@
 // The plant is the judge in the driver's tests, so these play a bad driver by hand, to show that
 // it notices.
 
-// At 2 m/s, a step takes 70 ticks. The one feed's transmitter is at position 2.
+// At 2 m/s, a step takes 70 ticks. The one feed's transmitter is at position 2, the scanner is at
+// 8, the chutes' transmitter is at 11, and the reject chute's is at 15.
 fn started(parcels: [Parcel]) -> Plant {
-  layout = Layout { feeds: 1, chutes: 2, carriers: 24 }
-  var plant = Plant.new(Conditions { layout, missed: 0, seed: 1 }, parcels, 100_000)
+  layout = Layout { feeds: 1, chutes: 2, carriers: 24, chute_capacity: 1 }
+  var plant =
+    Plant.new(Conditions { layout, missed: 0, seed: 1, pack_ticks: 10_000 }, parcels, 100_000)
   plant.speed = 2000
   plant
 }
@@ -73,4 +75,76 @@ test "a feed can't launch a parcel that isn't there" {
   var plant = started([])
   plant.launch_after(0, 1)
   expect plant.breach == :no_parcel_at_gate
+}
+
+// Orders one carrier to discharge, and waits until it has.
+fn Plant.fire(edit self, carrier: Size, transmitter: Int, side: Side, delay: Int = 150) {
+  @run_to(carrier, transmitter)
+  @receive(transmitter, Order { carrier, delay, motion: :discharge(side) })
+  @run_to(carrier, transmitter + 6)
+}
+
+test "a parcel can go down its own chute or the reject chute, on any lap" {
+  (transmitter, side, landing) =
+    each((11, Side.left, Landing.customer(0)), (15, Side.right, Landing.reject))
+  laps = each(0, 2)
+  var plant = started([short])
+  plant.board(0, false)
+  for _ in 0..laps {
+    plant.run_to(0, 20)
+    plant.run_to(0, 7)
+  }
+
+  plant.fire(0, transmitter, side)
+  expect plant.breach is none and plant.is_finished()
+  expect plant.trips[0].landing == landing and plant.trips[0].repeat_laps == laps
+}
+
+test "a parcel can't go anywhere else" {
+  (transmitter, side, delay, breach) = each(
+    (11, Side.right, 150, Breach.missorted),
+    (11, Side.left, 220, Breach.spilled),
+    (11, Side.left, 80, Breach.spilled),
+    (15, Side.left, 150, Breach.spilled),
+  )
+  var plant = started([short])
+  plant.board(0, false)
+  plant.fire(0, transmitter, side, delay)
+  expect plant.breach == breach
+}
+
+test "a lucky guess at a bad label is still a missort" {
+  (label, scan) = each((wave.Label.damaged, Scan.no_read), (wave.Label.double, Scan.several_labels))
+  var plant = started([Parcel { ..short, label }])
+  plant.board(0, false)
+  plant.run_to(0, 8)
+  expect plant.read_label() == scan
+  plant.fire(0, 11, :left)
+  expect plant.breach == :missorted
+}
+
+test "a chute is full until its packer has taken a parcel out" {
+  wait = each(0, 10_000)
+  var plant = started([short, short])
+  plant.board(0, false)
+  plant.fire(0, 11, :left)
+  for _ in 0..wait { plant.advance() }
+  expect plant.read_counter(0) == if wait == 0 { 0 } else { 1 }
+  plant.board(0, false)
+  plant.fire(0, 11, :left)
+  expect plant.breach == if wait == 0 { :overfilled } else { none }
+}
+
+test "a long parcel is torn if one carrier fires alone, or a tick early" {
+  var plant = started([long])
+  plant.board(0, true)
+  plant.run_to(0, 11)
+  (carrier, other_delay) = each((0, 0), (1, 0), (0, 186), (1, 186))
+  plant.receive(11, Order { carrier, delay: 185, motion: :discharge(:left) })
+  if other_delay > 0 {
+    plant.receive(11, Order { carrier: 1 - carrier, delay: other_delay, motion: :discharge(:left) })
+  }
+
+  plant.run_to(0, 17)
+  expect plant.breach == :torn
 }

@@ -5,6 +5,8 @@ part of plant
 // its own position, and as far upstream of the position before.
 const rail_overhang = 200 * mm
 
+const discharge_ticks = 80
+
 data Belt {
   motion: Motion = :load,  // its latest order
   starts_at: Int = 0,
@@ -17,7 +19,8 @@ type Cargo = nothing | front(Rider) | back
 data Rider {
   serial: Size,
   is_long: Bool,
-  behind: Int,  // how far its middle is behind the middle of its front carrier
+  behind: Int,      // how far its middle is behind the middle of its front carrier
+  boarded_at: Int,  // the loop's distance then
 }
 
 // How far a point that's `behind` a carrier's middle has gone past a position, the short way round.
@@ -43,12 +46,42 @@ fn Plant.receive(edit self, transmitter: Size, order: Order) {
   belt.motion = order.motion
   belt.starts_at = @now + order.delay
   belt.stops_at = belt.starts_at + running_ticks(order.motion)
+  @schedule(order.delay, :belt_starts(order.carrier))
 }
 
 fn running_ticks(motion: Motion) -> Int {
   match motion {
     :load => machine.load_ticks
+    :discharge(_) => discharge_ticks
   }
+}
+
+// Moves the parcel that's on this carrier, if there is one.
+fn Plant.start_belt(edit self, carrier: Size) {
+  rider = @rider_on(carrier) else return
+  belt = @belts[carrier]
+  if belt.motion is :load { return @trip(:collision) }
+
+  is_front = belt.cargo is :front(_)
+  if rider.is_long {
+    partner = @belts[(if is_front { carrier + 1 } else { carrier - 1 }).floor_mod(@belts.size)]
+    if partner.starts_at != @now or partner.motion != belt.motion { return @trip(:torn) }
+  }
+
+  if not is_front { return }
+  if belt.motion is :discharge(side) {
+    @schedule(machine.exit_run / belt_travel_per_tick, :drops(carrier, side))
+  }
+}
+
+fn Plant.rider_on(self, carrier: Size) -> Rider? {
+  front = if @belts[carrier].cargo is :back {
+    (carrier - 1).floor_mod(@belts.size)
+  } else {
+    carrier
+  }
+
+  if @belts[front].cargo is :front(rider) { rider } else { none }
 }
 
 // Puts a parcel on whichever carriers are passing its feed.
@@ -68,7 +101,23 @@ fn Plant.merge(edit self, feed: Size, serial: Size) {
   }
 
   @belts[back].cargo = :back
-  @belts[front].cargo =
-    :front(Rider { serial, is_long, behind: @distance_past(position, front, 0) })
+  @belts[front].cargo = :front(Rider {
+    serial,
+    is_long,
+    behind: @distance_past(position, front, 0),
+    boarded_at: @distance,
+  })
+
   @trips[serial].merged_at = @now
+}
+
+fn Plant.read_label(edit self) -> Scan {
+  rider = @rider_on(@carrier_under(@conditions.layout.scanner(), 0)) else return :no_read
+  if @misses() { return :no_read }
+  parcel = @parcels[@trips[rider.serial].parcel]
+  match parcel.label {
+    :clear => :label(parcel.chute)
+    :damaged => :no_read
+    :double => :several_labels
+  }
 }
