@@ -1,29 +1,37 @@
 // The controller. Its scan cycle runs once a tick, and sees the sorter only through Hardware.
+import ./chutes { Chutes }
 import ./feeds { Feeds }
 import ./hardware { Hardware }
-import ./machine { Layout, Speed, travel_per_tick }
+import ./ledger { Journal }
+import ./machine { Layout, Side, Speed, travel_per_tick }
 import ./motion { Plan }
 import ./odometer { Odometer }
 import ./orders
+import ./parcel { Fate, Status }
 import ./ring { Ring }
 
 pub type Driver {
   layout: Layout,
+  max_repeat_laps: Size,
   plan: Plan,
   odometer: Odometer,
   ring: Ring,
   feeds: Feeds,
+  chutes: Chutes,
   now: Size = 0,
   last_travel: Int = 0,  // how far the loop was told to go in the last tick
 }
+  claim @ring.slots.size == @layout.carriers
 
-pub fn Driver.new(layout: Layout, speed: Speed) -> Driver {
+pub fn Driver.new(layout: Layout, speed: Speed, max_repeat_laps: Size) -> Driver {
   Driver {
     layout,
+    max_repeat_laps,
     plan: Plan.new(speed),
     odometer: Odometer.new(layout.carriers),
     ring: Ring.new(layout.carriers),
     feeds: Feeds.new(layout.feeds),
+    chutes: Chutes.new(layout.chutes, layout.chute_capacity),
   }
 }
 
@@ -48,7 +56,12 @@ fn Driver.step(edit self) {
   // If the driver isn't sure where the carriers are, it leaves them all alone.
   if @odometer.overshoot() is some(overshoot) {
     for feed in 0..@layout.feeds { @merge(feed, overshoot) }
+    @scan()
+    for chute in 0..@layout.chutes by 2 { @deliver(@layout.chute_transmitter(chute), overshoot) }
+    @reject(overshoot)
   }
+
+  @count_lap()
 }
 
 // If this feed has a parcel ready, and there's room for it, times the two to meet.
@@ -62,4 +75,53 @@ fn Driver.merge(edit self, feed: Size, overshoot: Int) {
   @ring.reserve(transmitter, is_long)
   orders.send(@ring, transmitter, meeting - machine.load_ticks / 2, :load)
   @feeds.launch(feed, meeting - machine.launch_ticks(length))
+}
+
+fn Driver.scan(edit self) {
+  position = @layout.scanner()
+  status = @ring.load_at(position)?.status else return
+  if status.identity is not :unread { return }
+  identity = parcel.identify(Hardware.scan(), @layout.chutes)
+  @ring.set_status(position, Status { ..status, identity })
+}
+
+// Discharges the parcel at this transmitter, if it's for one of the two chutes there.
+fn Driver.deliver(edit self, transmitter: Size, overshoot: Int) {
+  load = @ring.load_at(transmitter) else return
+  :bound_for(chute) = load.status.identity else return
+  if @layout.chute_transmitter(chute) != transmitter { return }
+  delay = orders.discharge_delay(@plan, overshoot, load.is_long) else return
+
+  if @chutes.book(chute) {
+    @discharge(transmitter, delay, machine.chute_side(chute), :delivered(chute))
+  } else {
+    @ring.set_status(transmitter, Status { ..load.status, found_chute_full: true })
+  }
+}
+
+fn Driver.reject(edit self, overshoot: Int) {
+  transmitter = @layout.reject_transmitter()
+  load = @ring.load_at(transmitter) else return
+  if not load.status.is_due_for_reject(@max_repeat_laps) { return }
+  delay = orders.discharge_delay(@plan, overshoot, load.is_long) else return
+  @discharge(transmitter, delay, machine.reject_side, :rejected(load.status.problem()))
+}
+
+// The carriers can be freed at once, since they'll have fired before they come to a feed.
+fn Driver.discharge(edit self, transmitter: Size, delay: Size, side: Side, fate: Fate) {
+  proved require transmitter < @ring.slots.size and @ring.load_at(transmitter) is not none
+
+  load = @ring.load_at(transmitter) else panic("callers prove that there's a parcel here")
+  orders.send(@ring, transmitter, delay, :discharge(side))
+  @ring.release(transmitter)
+  Journal.settle(load.serial, fate)
+}
+
+// A parcel that's still on the ring at the last transmitter is going round again.
+fn Driver.count_lap(edit self) {
+  position = @layout.reject_transmitter()
+  load = @ring.load_at(position) else return
+  Journal.repeat_lap(load.serial, load.status.problem())
+  repeat_laps = load.status.repeat_laps + 1
+  @ring.set_status(position, Status { ..load.status, repeat_laps, found_chute_full: false })
 }

@@ -1,6 +1,6 @@
 // Times orders, and sends them to a parcel's carriers.
 import ./hardware { Hardware, Motion, Order }
-import ./machine { pitch, warning }
+import ./machine { belt_travel_per_tick, exit_run, pitch, warning }
 import ./motion { Plan }
 import ./ring { Ring, behind }
 
@@ -9,6 +9,11 @@ import ./ring { Ring, behind }
 pub fn ticks_to_station(plan: Plan, overshoot: Int, is_long: Bool) -> Size? {
   middle_behind_lead = if is_long { pitch / 2 } else { 0 }
   plan.ticks_to_cover(warning * pitch + middle_behind_lead - overshoot)
+}
+
+// When to start the belts, so that the parcel falls just as it's level with the chute.
+pub fn discharge_delay(plan: Plan, overshoot: Int, is_long: Bool) -> Size? {
+  (try ticks_to_station(plan, overshoot, is_long)) - exit_run / belt_travel_per_tick
 }
 
 // Commands the parcel at this transmitter. Both of a long parcel's carriers are in range at once,
