@@ -57,6 +57,7 @@ fn Driver.step(edit self) {
   if @odometer.overshoot() is some(overshoot) {
     for feed in 0..@layout.feeds { @merge(feed, overshoot) }
     @scan()
+    @recenter()
     for chute in 0..@layout.chutes by 2 { @deliver(@layout.chute_transmitter(chute), overshoot) }
     @reject(overshoot)
   }
@@ -85,11 +86,21 @@ fn Driver.scan(edit self) {
   @ring.set_status(position, Status { ..status, identity })
 }
 
+// Moves the parcel under the gauge to the middle of its belt. Discharges are timed from there.
+fn Driver.recenter(edit self) {
+  position = @layout.scanner()
+  status = @ring.load_at(position)?.status else return
+  if status.is_centered { return }
+  offset = Hardware.gauge() else return
+  orders.send(@ring, position, 1, :nudge(-offset))
+  @ring.set_status(position, Status { ..status, is_centered: true })
+}
+
 // Discharges the parcel at this transmitter, if it's for one of the two chutes there.
 fn Driver.deliver(edit self, transmitter: Size, overshoot: Int) {
   load = @ring.load_at(transmitter) else return
   :bound_for(chute) = load.status.identity else return
-  if @layout.chute_transmitter(chute) != transmitter { return }
+  if @layout.chute_transmitter(chute) != transmitter or not load.status.is_centered { return }
   delay = orders.discharge_delay(@plan, overshoot, load.is_long) else return
 
   if @chutes.book(chute) {

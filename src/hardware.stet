@@ -9,7 +9,8 @@ pub data FeedSignals {
 
 pub fn feed_bit(feed: Size) -> u64 { u64(1) << feed }
 
-pub type Motion = load | discharge(Side)
+// A nudge moves the belt this far to the right.
+pub type Motion = load | nudge(Int) | discharge(Side)
 
 // The carrier counts `delay` ticks, and then runs its belt.
 pub data Order { carrier: Size, delay: Size, motion: Motion }
@@ -38,6 +39,9 @@ pub port Hardware {
 
   // Reads the parcel that's under the scanner.
   scan() -> Scan
+
+  // How far right of its belt's middle that parcel is.
+  gauge() -> Int?
 
   // How many parcels this chute's packer has taken out so far.
   count_packed(chute: Size) -> Size?

@@ -9,6 +9,7 @@ pub data Load { serial: Serial, is_long: Bool, status: Status = Status {} }
 // The part of a Load that changes as the parcel goes round.
 pub data Status {
   identity: Identity = :unread,
+  is_centered: Bool = false,
   repeat_laps: Size = 0,
   found_chute_full: Bool = false,  // on this lap
 }
@@ -19,6 +20,7 @@ pub type Identity = unread | bound_for(chute: Size) | conflicting | unknown_chut
 pub table Problem | text: Str              | is_permanent: Bool {
   chute_full      | "chute full"           | false
   no_read         | "label not read"       | false
+  off_center      | "not recentered"       | false
   not_timed       | "loop position unsure" | false
   conflicting     | "conflicting labels"   | true
   unknown_chute   | "no such chute"        | true
@@ -46,6 +48,7 @@ pub fn Status.problem(self) -> Problem {
     :unread => :no_read
     :conflicting => :conflicting
     :unknown_chute => :unknown_chute
+    :bound_for(_) if not @is_centered => :off_center
     :bound_for(_) => if @found_chute_full { :chute_full } else { :not_timed }
   }
 }

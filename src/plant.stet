@@ -27,6 +27,7 @@ pub table Breach    | text: Str {
   misplaced         | "a parcel missed the carriers that were ready for it"
   collision         | "two parcels were put on one carrier"
   torn              | "a long parcel's carriers didn't run together"
+  off_center        | "a parcel was discharged to a customer chute without being recentered"
   spilled           | "a parcel was discharged where there's no chute"
   missorted         | "a parcel went down a customer chute that wasn't its own"
   overfilled        | "a parcel was discharged to a full chute"
@@ -159,6 +160,8 @@ pub Plant is Hardware {
   fn transmit(edit self, position: Size, order: Order) { @receive(position, order) }
 
   fn scan(edit self) -> Scan { @read_label() }
+
+  fn gauge(edit self) -> Int? { @read_gauge() }
 
   fn count_packed(edit self, chute: Size) -> Size? { @read_counter(chute) }
 }

@@ -77,8 +77,15 @@ test "a feed can't launch a parcel that isn't there" {
   expect plant.breach == :no_parcel_at_gate
 }
 
-// Orders one carrier to discharge, and waits until it has.
+fn Plant.recenter(edit self, carrier: Size) {
+  @run_to(carrier, 8)
+  offset = @read_gauge() else panic("no readings are missed")
+  @receive(8, Order { carrier, delay: 1, motion: :nudge(-offset) })
+}
+
+// Recenters a short parcel, orders it off, and waits until it has gone.
 fn Plant.fire(edit self, carrier: Size, transmitter: Int, side: Side, delay: Int = 150) {
+  @recenter(carrier)
   @run_to(carrier, transmitter)
   @receive(transmitter, Order { carrier, delay, motion: :discharge(side) })
   @run_to(carrier, transmitter + 6)
@@ -147,4 +154,14 @@ test "a long parcel is torn if one carrier fires alone, or a tick early" {
 
   plant.run_to(0, 17)
   expect plant.breach == :torn
+}
+
+test "a parcel that's off center can go to the reject chute, but not to a customer's" {
+  (transmitter, side) = each((11, Side.left), (15, Side.right))
+  var plant = started([short])
+  plant.board(0, false)
+  plant.run_to(0, transmitter)
+  plant.receive(transmitter, Order { carrier: 0, delay: 150, motion: :discharge(side) })
+  plant.run_to(0, transmitter + 6)
+  expect plant.breach == if transmitter == 11 { :off_center } else { none }
 }

@@ -7,6 +7,9 @@ const rail_overhang = 200 * mm
 
 const discharge_ticks = 80
 
+// A parcel slides as it comes aboard, and stops up to this far to either side of the middle.
+const max_slide = 150 * mm
+
 data Belt {
   motion: Motion = :load,  // its latest order
   starts_at: Int = 0,
@@ -20,6 +23,7 @@ data Rider {
   serial: Size,
   is_long: Bool,
   behind: Int,      // how far its middle is behind the middle of its front carrier
+  across: Int,      // how far it is to the right of the belt's middle
   boarded_at: Int,  // the loop's distance then
 }
 
@@ -52,6 +56,7 @@ fn Plant.receive(edit self, transmitter: Size, order: Order) {
 fn running_ticks(motion: Motion) -> Int {
   match motion {
     :load => machine.load_ticks
+    :nudge(distance) => distance.abs().ceil_div(belt_travel_per_tick)
     :discharge(_) => discharge_ticks
   }
 }
@@ -70,7 +75,11 @@ fn Plant.start_belt(edit self, carrier: Size) {
 
   if not is_front { return }
   if belt.motion is :discharge(side) {
-    @schedule(machine.exit_run / belt_travel_per_tick, :drops(carrier, side))
+    // A parcel that's off center falls early or late.
+    to_edge = machine.exit_run - side.sign * rider.across
+    @schedule(to_edge.ceil_div(belt_travel_per_tick), :drops(carrier, side))
+  } else if belt.motion is :nudge(distance) {
+    @belts[carrier].cargo = :front(Rider { ..rider, across: rider.across + distance })
   }
 }
 
@@ -105,15 +114,21 @@ fn Plant.merge(edit self, feed: Size, serial: Size) {
     serial,
     is_long,
     behind: @distance_past(position, front, 0),
+    across: @rng.between(-max_slide, max_slide),
     boarded_at: @distance,
   })
 
   @trips[serial].merged_at = @now
 }
 
+fn Plant.seen_from_gantry(edit self) -> Rider? {
+  if @misses() { none } else { @rider_on(@carrier_under(@conditions.layout.scanner(), 0)) }
+}
+
+fn Plant.read_gauge(edit self) -> Int? { @seen_from_gantry()?.across }
+
 fn Plant.read_label(edit self) -> Scan {
-  rider = @rider_on(@carrier_under(@conditions.layout.scanner(), 0)) else return :no_read
-  if @misses() { return :no_read }
+  rider = @seen_from_gantry() else return :no_read
   parcel = @parcels[@trips[rider.serial].parcel]
   match parcel.label {
     :clear => :label(parcel.chute)

@@ -5,6 +5,8 @@ part of plant
 const chute_mouth = 1600 * mm
 const reject_mouth = 2100 * mm
 
+const max_off_center = 10 * mm
+
 data Chute { level: Size = 0, packed: Size = 0, next_packed_at: Int = 0 }
 
 // Catches up with the packer, so that a chute costs nothing in the ticks when nobody looks at it.
@@ -31,6 +33,7 @@ fn Plant.drop(edit self, carrier: Size, side: Side) {
   landing = @chute_beside(carrier, rider, parcel.length, side) else return @trip(:spilled)
   if landing is :customer(chute) {
     if parcel.label is not :clear or parcel.chute != chute { return @trip(:missorted) }
+    if rider.across.abs() > max_off_center { return @trip(:off_center) }
     @fill_chute(chute)
   }
 
