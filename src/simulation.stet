@@ -1,0 +1,82 @@
+// Runs the driver against the simulated sorter, and checks its accounts against what happened.
+import ./driver { Driver }
+import ./hardware { Hardware }
+import ./ledger { Account, Journal, Ledger }
+import ./machine { Speed }
+import ./parcel { Fate }
+import ./plant { Conditions, Plant, Trip }
+import ./wave { Parcel, Rate }
+
+// Any slower, and the driver's plan doesn't reach from a transmitter to its station.
+pub const min_cruising_speed = 500
+pub type CruisingSpeed = Speed where it >= min_cruising_speed
+
+pub data SpeedChange { tick: Size, speed: Speed }
+
+// The changes are in order of time. The last has to be to a cruising speed, or the run never ends.
+pub data Setup {
+  conditions: Conditions,
+  speed: CruisingSpeed,
+  changes: List<SpeedChange> = [],
+  max_repeat_laps: Size,
+} where changes.last()?.speed is none or changes[changes.size - 1].speed >= min_cruising_speed
+
+pub data Outcome {
+  fate: Fate,
+  repeat_laps: Size,
+  wait: Size,  // ticks from its arrival until it was on the loop
+}
+
+pub data Run {
+  outcomes: List<Outcome>,  // in the order of the wave
+  repeat_laps: List<Size>,  // by Problem
+  ticks: Size,
+}
+
+// Runs until every parcel has landed in a chute. A breach or a wrong account is a bug in the
+// driver, so it panics.
+pub fn run(setup: Setup, parcels: [Parcel], rate: Rate) -> Run {
+  claim result.outcomes.size == parcels.size
+
+  var plant = Plant.new(setup.conditions, parcels, rate)
+  var driver = Driver.new(setup.conditions.layout, setup.speed, setup.max_repeat_laps)
+  var ledger = Ledger.new(parcels.size)
+  var changes_made = 0
+  while not plant.is_finished() {
+    while setup.changes.get(changes_made) is some(change) and change.tick <= plant.now {
+      driver.request_speed(change.speed)
+      changes_made += 1
+    }
+
+    with Hardware = edit plant, Journal = edit ledger { driver.tick() }
+    plant.advance()
+    if plant.breach is some(breach) { panic("at tick {plant.now}, {breach.text}") }
+  }
+
+  outcomes = reconcile(ledger.accounts, plant.trips, rate)
+    else panic("the driver's accounts don't match what happened")
+  Run { outcomes, repeat_laps: ledger.repeat_laps, ticks: plant.now }
+}
+
+// Returns none unless each parcel made one trip, which ended as its account says.
+fn reconcile(accounts: [Account], trips: [Trip], rate: Rate) -> List<Outcome>? {
+  claim if result is some(outcomes) { outcomes.size == accounts.size }
+
+  if trips.size != accounts.size { return none }
+  var serials = List.filled_by(trips.size, serial => serial)
+  serials.sort_by_int(serial => trips[serial].parcel)
+
+  var outcomes = List<Outcome>()
+  for index, serial in serials {
+    trip = trips[serial]
+    fate = try accounts[serial].fate
+    expected: plant.Landing = if fate is :delivered(chute) { :customer(chute) } else { :reject }
+    is_true = trip.landing == expected and trip.repeat_laps == accounts[serial].repeat_laps
+    if trip.parcel != index or not is_true { return none }
+
+    wait = (try trip.merged_at) - wave.arrival(index, rate)
+    outcomes.push(Outcome { fate, repeat_laps: trip.repeat_laps, wait })
+  }
+
+  outcomes
+}

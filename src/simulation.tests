@@ -1,0 +1,126 @@
+import ./machine { Layout, Length }
+import ./parcel { Problem }
+import ./plant { MissPercent }
+import ./wave { Label, Mix }
+
+// The shortest loop for three feeds and five chutes, so that the stations are as tight as can be.
+fn small(missed: MissPercent, seed: Int, chute_capacity: Int = 100, pack_ticks: Size = 1) -> Setup {
+  layout = Layout { feeds: 3, chutes: 5, carriers: machine.fewest_carriers(3, 5), chute_capacity }
+  Setup {
+    conditions: Conditions { layout, missed, seed, pack_ticks },
+    speed: 3000,
+    max_repeat_laps: 2,
+  }
+}
+
+fn fates(run: Run) -> List<(Fate, Size)> { run.outcomes.map(each => (each.fate, each.repeat_laps)) }
+
+test "each kind of label has its own fate" {
+  parcels = [
+    Parcel { length: 100, chute: 4 },
+    Parcel { length: 1200, chute: 1 },
+    Parcel { length: 500, chute: 0, label: :damaged },
+    Parcel { length: 501, chute: 0, label: :double },
+    Parcel { length: 300, chute: 5 },
+  ]
+  done = run(small(0, 1), parcels, 100_000)
+  expect fates(done) == [
+    (:delivered(4), 0),
+    (:delivered(1), 0),
+    (:rejected(:no_read), 2),
+    (:rejected(:conflicting), 0),
+    (:rejected(:unknown_chute), 0),
+  ]
+  expect done.repeat_laps.sum() == 2 and done.repeat_laps[Int(Problem.no_read)] == 2
+}
+
+test "an empty wave takes no time" { expect run(small(0, 1), [], 1).ticks == 0 }
+
+test "parcels from all the feeds at once get no more than a chute's places" {
+  parcels = List.filled(12, Parcel { length: 300, chute: 3 })
+  done = run(small(0, 1, chute_capacity: 4, pack_ticks: 1_000_000), parcels, 100_000)
+  expect fates(done).count(fate => fate == (:delivered(3), 0)) == 4
+  expect fates(done).count(fate => fate == (:rejected(:chute_full), 2)) == 8
+}
+
+test "a parcel is delivered on a later lap, once its chute has room" {
+  parcels = List.filled(2, Parcel { length: 300, chute: 3 })
+  done = run(small(0, 1, chute_capacity: 1, pack_ticks: 1000), parcels, 3600)
+  expect fates(done) == [(:delivered(3), 0), (:delivered(3), 1)]
+}
+
+test "with nothing in the way, every parcel is delivered on its first lap, at any steady speed" {
+  speed = each(500, 1234, 3000)
+  parcels = wave.generate(40, Mix { long: 50, bad_labels: 0 }, 5, 1)
+  done = run(Setup { ..small(0, 1), speed }, parcels, 100_000)
+  expect fates(done) == parcels.map(parcel => (Fate.delivered(parcel.chute), Size(0)))
+}
+
+test "the loop can stop with orders on their way, and start again" {
+  changes = [SpeedChange { tick: 100, speed: 0 }, SpeedChange { tick: 4000, speed: 3000 }]
+  parcels = wave.generate(40, Mix { long: 50, bad_labels: 0 }, 5, 1)
+  done = run(Setup { ..small(0, 1), changes }, parcels, 100_000)
+  expect done.outcomes.map(each => each.fate) == parcels.map(parcel => Fate.delivered(parcel.chute))
+  expect done.ticks > run(small(0, 1), parcels, 100_000).ticks + 3000
+}
+
+test "when most readings are missed, parcels go round for each of the reasons" {
+  parcels = wave.generate(60, Mix { long: 50, bad_labels: 0 }, 5, 1)
+  done = run(Setup { ..small(70, 1, chute_capacity: 1), max_repeat_laps: 50 }, parcels, 100_000)
+  expect done.outcomes.map(each => each.fate) == parcels.map(parcel => Fate.delivered(parcel.chute))
+  for problem in Problem.all {
+    expect (done.repeat_laps[Int(problem)] == 0) == problem.is_permanent
+  }
+}
+
+type Chute = Int where 0 <= it <= 5  // Chute 5 doesn't exist.
+type Offered = List<(Length, Chute, Label)> where it.size <= 30
+type Ticks = Int where 0 <= it <= 3000
+type Capacity = Int where 1 <= it <= 3
+
+// The plant judges every order and landing, and `run` checks the accounts.
+test "no wave, speed change or missed reading makes the driver break a rule" (
+  offered: Offered,
+  speeds: [(Ticks, Speed); 3],
+  first: CruisingSpeed,
+  last: CruisingSpeed,
+  missed: MissPercent,
+  capacity: Capacity,
+  pack_ticks: Ticks,
+  seed: Int,
+) {
+  var changes = List<SpeedChange>(), tick = 0
+  for (duration, speed) in speeds {
+    changes.push(SpeedChange { tick, speed })
+    tick += duration
+  }
+
+  changes.push(SpeedChange { tick, speed: last })
+  parcels = offered.map(((length, chute, label)) => Parcel { length, chute, label })
+  setup = Setup { ..small(missed, seed, capacity, pack_ticks), speed: first, changes }
+  done = run(setup, parcels, 100_000)
+  for index, outcome in done.outcomes {
+    parcel = parcels[index]
+    match outcome.fate {
+      :delivered(chute) => expect chute == parcel.chute and parcel.label is :clear
+      :rejected(:conflicting) => expect parcel.label is :double
+      :rejected(:unknown_chute) => expect parcel.chute == 5
+      :rejected(_) => expect outcome.repeat_laps >= 2
+    }
+  }
+
+  expect done.repeat_laps.sum() == done.outcomes.sum(each => each.repeat_laps)
+}
+
+test "accounts that differ from the trips in any way are refused" {
+  account = Account { fate: :delivered(1), repeat_laps: 1 }
+  trip = Trip { parcel: 0, merged_at: 7, landing: :customer(1), repeat_laps: 1 }
+  expect reconcile([account], [trip], 1)
+    == [Outcome { fate: :delivered(1), repeat_laps: 1, wait: 7 }]
+  expect reconcile([account], [], 1) is none
+  expect reconcile([account, account], [trip, trip], 1) is none
+  expect reconcile([Account { ..account, fate: none }], [trip], 1) is none
+  expect reconcile([account], [Trip { ..trip, landing: :reject }], 1) is none
+  expect reconcile([account], [Trip { ..trip, landing: :customer(0) }], 1) is none
+  expect reconcile([account], [Trip { ..trip, repeat_laps: 0 }], 1) is none
+}
