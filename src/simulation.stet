@@ -31,7 +31,15 @@ pub data Run {
   outcomes: List<Outcome>,  // in the order of the wave
   repeat_laps: List<Size>,  // by Problem
   ticks: Size,
+  carriers_passed: Size,  // how many times a carrier left the last feed
+  carriers_loaded: Size,  // how many of those times it had a parcel
 }
+
+pub fn Run.delivered(self) -> Size { @outcomes.count(each => each.fate is :delivered(_)) }
+
+pub fn Run.rejected(self) -> Size { @outcomes.count(each => each.fate is :rejected(_)) }
+
+pub fn Run.longest_wait(self) -> Size { @outcomes.max_by(each => each.wait)?.wait else 0 }
 
 // Runs until every parcel has landed in a chute. A breach or a wrong account is a bug in the
 // driver, so it panics.
@@ -55,7 +63,21 @@ pub fn run(setup: Setup, parcels: [Parcel], rate: Rate) -> Run {
 
   outcomes = reconcile(ledger.accounts, plant.trips, rate)
     else panic("the driver's accounts don't match what happened")
-  Run { outcomes, repeat_laps: ledger.repeat_laps, ticks: plant.now }
+
+  var carriers_loaded = 0
+  for index, outcome in outcomes {
+    carriers = if parcels[index].length > machine.max_single_length { 2 } else { 1 }
+    carriers_loaded += carriers * (1 + outcome.repeat_laps)
+  }
+
+  carriers_passed = plant.distance / machine.pitch
+  Run {
+    outcomes,
+    repeat_laps: ledger.repeat_laps,
+    ticks: plant.now,
+    carriers_passed,
+    carriers_loaded,
+  }
 }
 
 // Returns none unless each parcel made one trip, which ended as its account says.

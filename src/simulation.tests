@@ -32,6 +32,7 @@ test "each kind of label has its own fate" {
     (:rejected(:unknown_chute), 0),
   ]
   expect done.repeat_laps.sum() == 2 and done.repeat_laps[Int(Problem.no_read)] == 2
+  expect done.carriers_loaded == 1 + 2 + 3 + 2 + 1
 }
 
 test "an empty wave takes no time" { expect run(small(0, 1), [], 1).ticks == 0 }

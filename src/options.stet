@@ -1,0 +1,63 @@
+// The command line, and how it maps to the simulation's units.
+import cli
+import ./machine { Capacity, ChuteCount, FeedCount, Layout }
+import ./plant { Conditions, MissPercent }
+import ./simulation { Setup }
+import ./wave { Percent, Rate }
+
+// Simulates a loop of cross-belt carriers, and its driver, to find how hard the loop can be run.
+pub data Options {
+  command: Command,
+  parcels: Size = 20_000,           // how many parcels to make up
+  long: Percent = 15,               // the percentage of them that need two carriers
+  bad_labels: Percent = 1,          // the percentage with a damaged or a second label
+  feeds: FeedCount = 6,             // how many feed belts there are
+  chutes: ChuteCount = 40,          // how many customer chutes there are
+  carriers: machine.CarrierCount?,  // the loop's length, if it's more than the stations need
+  chute_size: Capacity = 20,        // how many parcels a chute holds
+  pack_time: Duration = 10s,        // how long a chute's packer takes over a parcel
+  missed: MissPercent = 1,          // the percentage of readings that each sensor misses
+  repeat_laps: Size = 2,            // how many extra laps a parcel gets before it's rejected
+  seed: Int = 1,                    // the same seed gives the same run
+}
+
+pub Options is cli.Cli {
+  command as "COMMAND",
+  long as "--long PERCENT",
+  bad_labels as "--bad-labels PERCENT",
+  missed as "--missed PERCENT"
+}
+
+pub type Command =
+  | run(RunOptions)  // sort the parcels at one speed and rate, and report what became of them
+
+pub data RunOptions {
+  rate: Rate = 9000,           // how many parcels arrive in an hour
+  speed: CruisingSpeed = 2.5,  // the loop's speed, in meters a second
+}
+
+pub RunOptions is cli.Cli { speed as "--speed M/S" }
+
+// Its units are the machine's millimeters a second.
+pub type MetersPerSecond = Decimal(3)
+pub type CruisingSpeed = MetersPerSecond where 0.5 <= it <= 3
+
+pub data Invalid { message: LogLine }
+
+pub fn Options.conditions(self) -> Conditions {
+  fewest = machine.fewest_carriers(@feeds, @chutes)
+  carriers = @carriers else fewest
+  if carriers < fewest {
+    fail Invalid { message: "these feeds and chutes need at least {fewest} carriers" }
+  }
+
+  layout = Layout { feeds: @feeds, chutes: @chutes, carriers, chute_capacity: @chute_size }
+  Conditions { layout, missed: @missed, seed: @seed, pack_ticks: ticks(@pack_time) }
+}
+
+pub fn Options.setup(self, run: RunOptions) -> Setup {
+  Setup { conditions: @conditions(), speed: run.speed.units, max_repeat_laps: @repeat_laps }
+}
+
+// A time on the command line is never negative.
+fn ticks(time: Duration) -> Size { time.ms().ceil_div(machine.tick_ms) }

@@ -1,0 +1,51 @@
+// Puts a run's results into words.
+import unicode
+import ./machine { ticks_per_second }
+import ./parcel { Problem }
+import ./simulation { Run }
+import ./wave { ticks_per_hour }
+
+pub fn summary(run: Run) -> Text {
+  admitted = run.outcomes.size
+  var rows: List<List<Text>> = [["Admitted", admitted.with_commas()]]
+  rows.push(share_row("Delivered", run.delivered(), admitted))
+  first_time = run.outcomes.count(each => each.fate is :delivered(_) and each.repeat_laps == 0)
+  rows.push(share_row("  on the first lap", first_time, admitted))
+
+  rows.push(share_row("Rejected", run.rejected(), admitted))
+  for problem in Problem.all {
+    count = run.outcomes.count(each => each.fate == :rejected(problem))
+    if count > 0 { rows.push(share_row("  {problem.text}", count, admitted)) }
+  }
+
+  rows.push(["Repeat laps", run.repeat_laps.sum().with_commas()])
+  for problem in Problem.all {
+    count = run.repeat_laps[Int(problem)]
+    if count > 0 { rows.push(["  {problem.text}", count.with_commas()]) }
+  }
+
+  rows.push([])
+  rows.push(["Time", clock_time(run.ticks)])
+  rows.push(["Deliveries an hour", per_hour(run.delivered(), run.ticks)])
+  rows.push(["Carriers in use", percent(run.carriers_loaded, run.carriers_passed)])
+  rows.push(["Longest wait", clock_time(run.longest_wait())])
+  unicode.format_table(rows, [:left, :right, :right])
+}
+
+fn share_row(title: Str, count: Size, whole: Size) -> List<Text> {
+  [title, count.with_commas(), percent(count, whole)]
+}
+
+fn percent(count: Size, whole: Size) -> Text {
+  if whole == 0 { "-" } else { "{(100.0 * F64(count) / F64(whole)).to_fixed(2)}%" }
+}
+
+fn per_hour(count: Size, ticks: Size) -> Text {
+  if ticks == 0 { "-" } else { (count * ticks_per_hour / ticks).with_commas() }
+}
+
+// Rounds up, so that a wait is never understated.
+fn clock_time(ticks: Size) -> Text {
+  seconds = ticks.ceil_div(ticks_per_second)
+  "{seconds / 3600}:{(seconds / 60 % 60).zero_pad(2)}:{(seconds % 60).zero_pad(2)}"
+}

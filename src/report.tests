@@ -1,0 +1,32 @@
+import ./simulation { Outcome }
+
+test "a summary, worked by hand" {
+  run = Run {
+    outcomes: [
+      Outcome { fate: :delivered(0), repeat_laps: 0, wait: 200 },
+      Outcome { fate: :delivered(1), repeat_laps: 1, wait: 12_001 },
+      Outcome { fate: :rejected(:no_read), repeat_laps: 2, wait: 300 },
+    ],
+    repeat_laps: [1, 2, 0, 0, 0, 0],
+    ticks: 1_440_000,
+    carriers_loaded: 6,
+    carriers_passed: 48,
+  }
+
+  expect summary(run) == """
+    Admitted                  3
+    Delivered                 2  66.67%
+      on the first lap        1  33.33%
+    Rejected                  1  33.33%
+      label not read          1  33.33%
+    Repeat laps               3
+      chute full              1
+      label not read          2
+
+    Time                2:00:00
+    Deliveries an hour        1
+    Carriers in use      12.50%
+    Longest wait        0:01:01
+
+    """
+}
