@@ -2,6 +2,7 @@
 import ./chutes { Chutes }
 import ./feeds { Feeds }
 import ./hardware { Hardware }
+import ./holds { Holds }
 import ./ledger { Journal }
 import ./machine { Layout, Side, Speed, travel_per_tick }
 import ./motion { Plan }
@@ -17,6 +18,7 @@ pub type Driver {
   odometer: Odometer,
   ring: Ring,
   feeds: Feeds,
+  holds: Holds,
   chutes: Chutes,
   now: Size = 0,
   last_travel: Int = 0,  // how far the loop was told to go in the last tick
@@ -31,6 +33,7 @@ pub fn Driver.new(layout: Layout, speed: Speed, max_repeat_laps: Size) -> Driver
     odometer: Odometer.new(layout.carriers),
     ring: Ring.new(layout.carriers),
     feeds: Feeds.new(layout.feeds),
+    holds: Holds.new(layout),
     chutes: Chutes.new(layout.chutes, layout.chute_capacity),
   }
 }
@@ -52,6 +55,7 @@ pub fn Driver.tick(edit self) {
 // Moves the ring on by a position, and serves each station.
 fn Driver.step(edit self) {
   @ring.advance()
+  @holds.end_arrived(@ring)
 
   // If the driver isn't sure where the carriers are, it leaves them all alone.
   if @odometer.overshoot() is some(overshoot) {
@@ -70,7 +74,10 @@ fn Driver.merge(edit self, feed: Size, overshoot: Int) {
   length = @feeds.ready(feed) else return
   transmitter = machine.feed_transmitter(feed)
   is_long = length > machine.max_single_length
-  if not @ring.has_room(transmitter, is_long) { return }
+  if not (@ring.has_room(transmitter, is_long) and @holds.allow(@ring, transmitter, is_long)) {
+    return @holds.place(@ring, feed, is_long)
+  }
+
   meeting = orders.ticks_to_station(@plan, overshoot, is_long) else return
 
   @ring.reserve(transmitter, is_long)

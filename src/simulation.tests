@@ -74,6 +74,15 @@ test "when most readings are missed, parcels go round for each of the reasons" {
   }
 }
 
+test "a long parcel at the last feed isn't starved by the short ones before it" {
+  var parcels = List.filled(200, Parcel { length: 300, chute: 0 })
+  parcels[101].length = 1000
+  layout = Layout { feeds: 6, chutes: 1, carriers: 50 }
+  conditions = Conditions { layout, missed: 0, seed: 1, pack_ticks: 1 }
+  done = run(Setup { conditions, speed: 1500, max_repeat_laps: 0 }, parcels, 100_000)
+  expect done.outcomes[101].wait < done.outcomes[100].wait + 15 * machine.ticks_per_second
+}
+
 type Chute = Int where 0 <= it <= 5  // Chute 5 doesn't exist.
 type Offered = List<(Length, Chute, Label)> where it.size <= 30
 type Ticks = Int where 0 <= it <= 3000

@@ -1,0 +1,14 @@
+test "a hold is on the nearest free pair, and lasts until that reaches its feed" {
+  var ring = Ring.new(30), holds = Holds.new(Layout { feeds: 2, chutes: 2, carriers: 30 })
+  ring.reserve(7, false)
+  ring.reserve(5, false)
+  for _ in 0..2 { holds.place(ring, 1, true) }
+  expect [2, 3, 4, 5, 6].filter(position => not holds.allow(ring, position, false)) == [3, 4]
+  expect not holds.allow(ring, 5, true)
+
+  for position in 5..=7 {
+    ring.advance()
+    holds.end_arrived(ring)
+    expect holds.allow(ring, position, true) == (position == 7)
+  }
+}
