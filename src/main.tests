@@ -23,6 +23,17 @@ test "a run reports on every parcel, and a seed repeats it" with scenarios {
   })
 }
 
+test "a stop makes the run longer, whatever order the changes are given in" with scenarios {
+  with_tool(() => {
+    command = "run {small} --parcels 20 --bad-labels 0 --missed 0"
+    stopped = run_command("{command} --change 0s=0 --change 2m=2.5")
+    expect row(run_command(command).stdout, "Time").starts_with("Time 0:00:")
+    expect row(stopped.stdout, "Time").starts_with("Time 0:02:")
+    expect row(stopped.stdout, "Delivered") == "Delivered 20 100.00%"
+    expect run_command("{command} --change 2m=2.5 --change 0s=0") == stopped
+  })
+}
+
 test "an option that's out of range is refused, by name" with scenarios {
   (arguments, complaint) = each(
     ("--speed 3.001", "--speed"),
@@ -30,6 +41,8 @@ test "an option that's out of range is refused, by name" with scenarios {
     ("--rate 0", "--rate"),
     ("--missed 90.01", "--missed"),
     ("--pack-time=-1s", "--pack-time"),
+    ("--change 1s=3.1", "--change"),
+    ("--change 9s=0.499 --change 1s=2", "the last --change"),
     ("--feeds 65", "--feeds"),
     ("--chute-size 0", "--chute-size"),
     ("{small} --carriers 28", "need at least 29 carriers"),

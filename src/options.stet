@@ -2,7 +2,7 @@
 import cli
 import ./machine { Capacity, ChuteCount, FeedCount, Layout }
 import ./plant { Conditions, MissPercent }
-import ./simulation { Setup }
+import ./simulation { Setup, SpeedChange }
 import ./wave { Percent, Rate }
 
 // Simulates a loop of cross-belt carriers, and its driver, to find how hard the loop can be run.
@@ -34,12 +34,15 @@ pub type Command =
 pub data RunOptions {
   rate: Rate = 9000,           // how many parcels arrive in an hour
   speed: CruisingSpeed = 2.5,  // the loop's speed, in meters a second
+  // ask for a new speed at this time, as in 90s=1.2. 0 stops the loop
+  change: List<(Duration, Speed)>,
 }
 
-pub RunOptions is cli.Cli { speed as "--speed M/S" }
+pub RunOptions is cli.Cli { speed as "--speed M/S", change as "--change TIME=M/S" }
 
 // Its units are the machine's millimeters a second.
 pub type MetersPerSecond = Decimal(3)
+pub type Speed = MetersPerSecond where 0 <= it <= 3
 pub type CruisingSpeed = MetersPerSecond where 0.5 <= it <= 3
 
 pub data Invalid { message: LogLine }
@@ -56,7 +59,19 @@ pub fn Options.conditions(self) -> Conditions {
 }
 
 pub fn Options.setup(self, run: RunOptions) -> Setup {
-  Setup { conditions: @conditions(), speed: run.speed.units, max_repeat_laps: @repeat_laps }
+  changes = run.change
+    .map(((time, speed)) => SpeedChange { tick: ticks(time), speed: speed.units })
+    .sorted_by(change => change.tick)
+  if changes.last() is some(last) and last.speed < simulation.min_cruising_speed {
+    fail Invalid { message: "the last --change has to be to at least 0.5, so that the run can end" }
+  }
+
+  Setup {
+    conditions: @conditions(),
+    speed: run.speed.units,
+    changes,
+    max_repeat_laps: @repeat_laps,
+  }
 }
 
 // A time on the command line is never negative.

@@ -19,6 +19,13 @@ sort_parcels 1000000 --speed 3 --rate 20000
 sort_parcels 50000 --speed 3 --long 100 --missed 60 --repeat-laps 10
 sort_parcels 5000 --speed 0.5 --long 50 --missed 90 --chute-size 1
 
+# An hour of stopping, crawling and speeding up, every 17 seconds.
+changes=$(awk 'BEGIN {
+  split("0 3 0.1 3 0.6 2", speeds)
+  for (i = 0; i < 210; i++) printf "--change %ds=%s ", 17 * i, speeds[1 + i % 6]
+}')
+sort_parcels 10000 --long 50 --missed 30 $changes
+
 # The smallest machine and the largest.
 sort_parcels 5000 --feeds 1 --chutes 1
 sort_parcels 50000 --feeds 64 --chutes 10000 --carriers 100000 --speed 3 --rate 20000
