@@ -1,23 +1,29 @@
 // sorter run [OPTIONS]
 //
-// Exits with 2 for a wrong option, and with 3 if its output was lost.
+// Exits with 2 for a wrong option or manifest, and with 3 if its output was lost.
 import cli
 import io
+import ./manifest
 import ./options { Invalid, Options }
 import ./report
 import ./simulation
-import ./wave { Mix }
+import ./wave { Mix, Parcel }
 
-fn answer(given: Options) -> Text {
+fn load_wave(given: Options) -> List<Parcel> {
+  if given.manifest is some(file) { return manifest.parse(io.read_text(file.path())) }
   mix = Mix { long: given.long, bad_labels: given.bad_labels }
-  parcels = wave.generate(given.parcels, mix, given.chutes, given.seed)
+  wave.generate(given.parcels, mix, given.chutes, given.seed)
+}
+
+fn answer(given: Options, parcels: [Parcel]) -> Text {
   :run(run) = given.command
   report.summary(simulation.run(given.setup(run), parcels, run.rate))
 }
 
 fn main() -> u8 {
   given = cli.read<Options>("sorter") catch e { return cli.report(e) }
-  text = answer(given) catch Invalid { message } {
+  parcels = load_wave(given) catch e { return io.report(2, "sorter: can't read the manifest: {e}") }
+  text = answer(given, parcels) catch Invalid { message } {
     return cli.report(cli.invalid("sorter", message))
   }
 

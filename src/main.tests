@@ -1,7 +1,19 @@
 // These tests run the real main on a simulated computer.
 import server/scenarios { CommandResult, run_command }
 
-fn with_tool(scene: fn()) { scenarios.run(main, autostart: false, scene) }
+const sample = """
+  length_mm,chute,label
+  300,1,clear
+  1100,4,
+  450,2,damaged
+  800,3,double
+  200,9,
+  """
+
+fn with_tool(scene: fn()) {
+  files = [("wave.csv", sample.bytes), ("bad.csv", "length_mm,chute\n1500,1\n".bytes)]
+  scenarios.run(main, autostart: false, files: files, scene)
+}
 
 const small = "--feeds 2 --chutes 4"
 
@@ -31,6 +43,23 @@ test "a stop makes the run longer, whatever order the changes are given in" with
     expect row(stopped.stdout, "Time").starts_with("Time 0:02:")
     expect row(stopped.stdout, "Delivered") == "Delivered 20 100.00%"
     expect run_command("{command} --change 2m=2.5 --change 0s=0") == stopped
+  })
+}
+
+test "a manifest takes the place of the made-up parcels" with scenarios {
+  with_tool(() => {
+    output = run_command("run {small} --missed 0 --manifest wave.csv").stdout
+    expect row(output, "Delivered") == "Delivered 2 40.00%"
+    expect row(output, "Rejected") == "Rejected 3 60.00%"
+    expect row(output, "Repeat laps") == "Repeat laps 2"
+  })
+}
+
+test "a manifest that's missing or wrong is refused" with scenarios {
+  (file, complaint) = each(("none.csv", "no such file"), ("bad.csv", "line 2"))
+  with_tool(() => {
+    result = run_command("run --manifest {file}")
+    expect result.exit_code == 2 and result.stdout == "" and result.stderr.contains(complaint)
   })
 }
 

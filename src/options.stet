@@ -8,6 +8,7 @@ import ./wave { Percent, Rate }
 // Simulates a loop of cross-belt carriers, and its driver, to find how hard the loop can be run.
 pub data Options {
   command: Command,
+  manifest: cli.File?,              // sort the parcels in this CSV file, in place of made-up ones
   parcels: Size = 20_000,           // how many parcels to make up
   long: Percent = 15,               // the percentage of them that need two carriers
   bad_labels: Percent = 1,          // the percentage with a damaged or a second label
