@@ -17,7 +17,8 @@ fn load_wave(given: Options) -> List<Parcel> {
 
 fn answer(given: Options, parcels: [Parcel]) -> Text {
   :run(run) = given.command
-  report.summary(simulation.run(given.setup(run), parcels, run.rate))
+  done = simulation.run(given.setup(run), parcels, run.rate)
+  if run.ledger { report.ledger(done, parcels) } else { report.summary(done) }
 }
 
 fn main() -> u8 {

@@ -55,6 +55,25 @@ test "a manifest takes the place of the made-up parcels" with scenarios {
   })
 }
 
+test "the ledger has a row for each parcel, in the manifest's order" with scenarios {
+  with_tool(() => {
+    lines = run_command("run {small} --missed 0 --manifest wave.csv --ledger").stdout
+      .lines()
+      .map(line => copy line)
+    expect lines.map(line => copy line.cut_last(',').0) == [
+      "parcel,length_mm,chute,fate,reason,repeat_laps",
+      "1,300,1,delivered,,0",
+      "2,1100,4,delivered,,0",
+      "3,450,2,rejected,label not read,2",
+      "4,800,3,rejected,conflicting labels,0",
+      "5,200,9,rejected,no such chute,0",
+    ]
+
+    // It's measured in 0.66 s, and then meets the next carrier, which is 3 pitches off at 0.84 s.
+    expect lines[1].ends_with(",1680")
+  })
+}
+
 test "a manifest that's missing or wrong is refused" with scenarios {
   (file, complaint) = each(("none.csv", "no such file"), ("bad.csv", "line 2"))
   with_tool(() => {

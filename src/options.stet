@@ -36,6 +36,7 @@ pub data RunOptions {
   rate: Rate = 9000,           // how many parcels arrive in an hour
   speed: CruisingSpeed = 2.5,  // the loop's speed, in meters a second
   // ask for a new speed at this time, as in 90s=1.2. 0 stops the loop
+  ledger: Bool,                // print a CSV row for each parcel, in place of the summary
   change: List<(Duration, Speed)>,
 }
 

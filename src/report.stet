@@ -1,9 +1,9 @@
 // Puts a run's results into words.
 import unicode
-import ./machine { ticks_per_second }
+import ./machine { tick_ms, ticks_per_second }
 import ./parcel { Problem }
 import ./simulation { Run }
-import ./wave { ticks_per_hour }
+import ./wave { Parcel, ticks_per_hour }
 
 pub fn summary(run: Run) -> Text {
   admitted = run.outcomes.size
@@ -30,6 +30,22 @@ pub fn summary(run: Run) -> Text {
   rows.push(["Carriers in use", percent(run.carriers_loaded, run.carriers_passed)])
   rows.push(["Longest wait", clock_time(run.longest_wait())])
   unicode.format_table(rows, [:left, :right, :right])
+}
+
+// No cell can hold a comma or a quote, so none needs quoting.
+pub fn ledger(run: Run, parcels: [Parcel]) -> Text {
+  var text = "parcel,length_mm,chute,fate,reason,repeat_laps,wait_ms\n"
+  for index, outcome in run.outcomes {
+    text.add("{index + 1},{parcels[index].length},{parcels[index].chute + 1},")
+    match outcome.fate {
+      :delivered(_) => text.add("delivered,")
+      :rejected(problem) => text.add("rejected,{problem.text}")
+    }
+
+    text.add(",{outcome.repeat_laps},{outcome.wait * tick_ms}\n")
+  }
+
+  text
 }
 
 fn share_row(title: Str, count: Size, whole: Size) -> List<Text> {
