@@ -1,4 +1,5 @@
 // sorter run [OPTIONS]
+// sorter sweep [OPTIONS]
 //
 // Exits with 2 for a wrong option or manifest, and with 3 if its output was lost.
 import cli
@@ -7,6 +8,7 @@ import ./manifest
 import ./options { Invalid, Options }
 import ./report
 import ./simulation
+import ./sweep
 import ./wave { Mix, Parcel }
 
 fn load_wave(given: Options) -> List<Parcel> {
@@ -16,9 +18,19 @@ fn load_wave(given: Options) -> List<Parcel> {
 }
 
 fn answer(given: Options, parcels: [Parcel]) -> Text {
-  :run(run) = given.command
-  done = simulation.run(given.setup(run), parcels, run.rate)
-  if run.ledger { report.ledger(done, parcels) } else { report.summary(done) }
+  match given.command {
+    :run(chosen) => {
+      run = simulation.run(given.setup(chosen), parcels, chosen.rate)
+      if chosen.ledger { report.ledger(run, parcels) } else { report.summary(run) }
+    }
+    :sweep(chosen) => {
+      if parcels.is_empty() {
+        fail Invalid { message: "a sweep needs at least one parcel" }
+      }
+
+      report.capacity(sweep.search(given.setup(), parcels, chosen.targets()))
+    }
+  }
 }
 
 fn main() -> u8 {

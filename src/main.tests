@@ -82,6 +82,22 @@ test "a manifest that's missing or wrong is refused" with scenarios {
   })
 }
 
+test "a sweep has a row for each speed, and a verdict" with scenarios {
+  with_tool(() => {
+    command = "sweep {small} --parcels 1 --missed 0 --bad-labels 0"
+    output = run_command(command).stdout
+    expect row(output, "1.0 m/s").starts_with("1.0 m/s 5,100 0 0.00% ")
+    expect output.contains(
+      "\nThe loop can take 15,400 parcels an hour, at 3.0 m/s.\nThis wave is short"
+    )
+
+    hopeless = run_command("{command} --max-wait 1ms").stdout
+    expect row(hopeless, "2.5 m/s") == "2.5 m/s - - - - queue at the feeds"
+    expect hopeless.ends_with("\nNo rate that was tried meets the targets.\n")
+    expect run_command("sweep --parcels 0").exit_code == 2
+  })
+}
+
 test "an option that's out of range is refused, by name" with scenarios {
   (arguments, complaint) = each(
     ("--speed 3.001", "--speed"),

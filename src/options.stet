@@ -3,6 +3,7 @@ import cli
 import ./machine { Capacity, ChuteCount, FeedCount, Layout }
 import ./plant { Conditions, MissPercent }
 import ./simulation { Setup, SpeedChange }
+import ./sweep { Targets }
 import ./wave { Percent, Rate }
 
 // Simulates a loop of cross-belt carriers, and its driver, to find how hard the loop can be run.
@@ -30,17 +31,30 @@ pub Options is cli.Cli {
 }
 
 pub type Command =
-  | run(RunOptions)  // sort the parcels at one speed and rate, and report what became of them
+  | run(RunOptions)      // sort the parcels at one speed and rate, and report what became of them
+  | sweep(SweepOptions)  // find the highest rate that the loop can take at each speed
 
 pub data RunOptions {
   rate: Rate = 9000,           // how many parcels arrive in an hour
   speed: CruisingSpeed = 2.5,  // the loop's speed, in meters a second
   // ask for a new speed at this time, as in 90s=1.2. 0 stops the loop
-  ledger: Bool,                // print a CSV row for each parcel, in place of the summary
-  change: List<(Duration, Speed)>,
+  ledger: Bool = false,        // print a CSV row for each parcel, in place of the summary
+  change: List<(Duration, Speed)> = [],
 }
 
 pub RunOptions is cli.Cli { speed as "--speed M/S", change as "--change TIME=M/S" }
+
+pub data SweepOptions {
+  max_wait: Duration = 60s,  // the longest that a parcel may wait to get on the loop
+  // the percentage of parcels that may be rejected despite a good label
+  max_rejects: Percent = 0.5,
+}
+
+pub SweepOptions is cli.Cli { max_rejects as "--max-rejects PERCENT" }
+
+pub fn SweepOptions.targets(self) -> Targets {
+  Targets { max_wait: @max_wait.ms() / machine.tick_ms, max_rejects: @max_rejects }
+}
 
 // Its units are the machine's millimeters a second.
 pub type MetersPerSecond = Decimal(3)
@@ -49,7 +63,7 @@ pub type CruisingSpeed = MetersPerSecond where 0.5 <= it <= 3
 
 pub data Invalid { message: LogLine }
 
-pub fn Options.conditions(self) -> Conditions {
+fn Options.conditions(self) -> Conditions {
   fewest = machine.fewest_carriers(@feeds, @chutes)
   carriers = @carriers else fewest
   if carriers < fewest {
@@ -60,7 +74,7 @@ pub fn Options.conditions(self) -> Conditions {
   Conditions { layout, missed: @missed, seed: @seed, pack_ticks: ticks(@pack_time) }
 }
 
-pub fn Options.setup(self, run: RunOptions) -> Setup {
+pub fn Options.setup(self, run: RunOptions = RunOptions {}) -> Setup {
   changes = run.change
     .map(((time, speed)) => SpeedChange { tick: ticks(time), speed: speed.units })
     .sorted_by(change => change.tick)

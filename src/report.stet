@@ -3,6 +3,7 @@ import unicode
 import ./machine { tick_ms, ticks_per_second }
 import ./parcel { Problem }
 import ./simulation { Run }
+import ./sweep { Finding }
 import ./wave { Parcel, ticks_per_hour }
 
 pub fn summary(run: Run) -> Text {
@@ -47,6 +48,39 @@ pub fn ledger(run: Run, parcels: [Parcel]) -> Text {
 
   text
 }
+
+pub fn capacity(findings: [Finding]) -> Text {
+  var rows: List<List<Text>> = [
+    ["Speed", "Parcels an hour", "Repeat laps", "Rejected", "Carriers in use", "Limited by"],
+  ]
+  for finding in findings {
+    figures: List<Text> = if finding.best is some(best) {
+      run = best.run
+      [
+        best.rate.with_commas(),
+        run.repeat_laps.sum().with_commas(),
+        percent(run.rejected(), run.outcomes.size),
+        percent(run.carriers_loaded, run.carriers_passed),
+      ]
+    } else {
+      ["-", "-", "-", "-"]
+    }
+
+    rows.push([speed_text(finding.speed)] + figures + [finding.limit.text])
+  }
+
+  verdict = if sweep.recommend(findings) is some((speed, trial)) {
+    caution = "\nThis wave is short enough to queue, so a longer one may need a lower rate."
+    "The loop can take {trial.rate.with_commas()} parcels an hour, at {speed_text(speed)}."
+      + if trial.is_flattered() { caution } else { "" }
+  } else {
+    "No rate that was tried meets the targets."
+  }
+
+  "{unicode.format_table(rows, [:right, :right, :right, :right, :right])}\n{verdict}\n"
+}
+
+fn speed_text(speed: Int) -> Text { "{(F64(speed) / 1000.0).to_fixed(1)} m/s" }
 
 fn share_row(title: Str, count: Size, whole: Size) -> List<Text> {
   [title, count.with_commas(), percent(count, whole)]

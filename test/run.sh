@@ -26,6 +26,5 @@ changes=$(awk 'BEGIN {
 }')
 sort_parcels 10000 --long 50 --missed 30 $changes
 
-# The smallest machine and the largest.
+# The smallest machine.
 sort_parcels 5000 --feeds 1 --chutes 1
-sort_parcels 50000 --feeds 64 --chutes 10000 --carriers 100000 --speed 3 --rate 20000

@@ -1,0 +1,64 @@
+import ./machine { Layout }
+import ./plant { Conditions }
+import ./simulation { Outcome }
+import ./wave { Mix }
+
+fn small(pack_ticks: Size) -> Setup {
+  layout = Layout { feeds: 2, chutes: 2, carriers: 30, chute_capacity: 2 }
+  Setup {
+    conditions: Conditions { layout, missed: 0, seed: 1, pack_ticks },
+    speed: 2000,
+    max_repeat_laps: 0,
+  }
+}
+
+test "the rate that's found meets the targets, and the next one doesn't" {
+  (pack_ticks, limit) = each((1, Limit.queue), (1000, Limit.rejects))
+  parcels = wave.generate(40, Mix { long: 20, bad_labels: 0 }, 2, 1)
+  finding = search_speed(small(pack_ticks), parcels, Targets { max_wait: 1000, max_rejects: 0 })
+  best = finding.best else panic("some rate is slow enough")
+  expect finding.limit == limit
+  expect best.run == simulation.run(small(pack_ticks), parcels, best.rate)
+  expect best.run.rejected() == 0 and best.run.longest_wait() <= 1000
+
+  next = simulation.run(small(pack_ticks), parcels, best.rate + 100)
+  expect if limit is :queue { next.longest_wait() > 1000 } else { next.rejected() > 0 }
+}
+
+test "the search stops at the carriers that pass in an hour, and at the lowest rate" {
+  parcels = [Parcel { length: 300, chute: 0 }]
+  easy = search_speed(small(1), parcels, Targets { max_wait: 1000, max_rejects: 0 })
+  expect easy.best?.rate == 10_200 and easy.limit == :carriers
+  impossible = search_speed(small(1), parcels, Targets { max_wait: 0, max_rejects: 0 })
+  expect impossible.best is none and impossible.limit == :queue
+}
+
+fn run_of(outcomes: [Outcome]) -> Run {
+  Run { outcomes, repeat_laps: [], ticks: 1, carriers_passed: 1, carriers_loaded: 1 }
+}
+
+test "a target can be met exactly, and a bad label doesn't count against it" {
+  good = Parcel { length: 300, chute: 0 }
+  parcels = [good, good, Parcel { ..good, label: :damaged }, Parcel { ..good, chute: 2 }]
+  rejected = Outcome { fate: :rejected(:no_read), repeat_laps: 0, wait: 10 }
+  run = run_of([Outcome { ..rejected, fate: :delivered(0) }, rejected, rejected, rejected])
+  expect missed_target(run, parcels, 2, Targets { max_wait: 10, max_rejects: 25 }) is none
+  expect missed_target(run, parcels, 2, Targets { max_wait: 10, max_rejects: 24.99 }) == :rejects
+  expect missed_target(run, parcels, 2, Targets { max_wait: 9, max_rejects: 25 }) == :queue
+}
+
+fn found(speed: CruisingSpeed, rate: Rate?) -> Finding {
+  Finding { speed, best: rate.map(each => Trial { rate: each, run: run_of([]) }), limit: :queue }
+}
+
+test "of the speeds that take the most, the slowest is recommended" {
+  findings = [found(1000, 400), found(3000, 500), found(2000, 500), found(2500, none)]
+  expect recommend(findings) is some((speed, trial)) and speed == 2000 and trial.rate == 500
+  expect recommend([found(1000, none)]) is none
+}
+
+test "a rate is flattered if a wait is more than a twentieth of the wave" {
+  wait = each(10, 11)
+  run = run_of([Outcome { fate: :delivered(0), repeat_laps: 0, wait }])
+  expect Trial { rate: 3600, run }.is_flattered() == (wait == 11)
+}

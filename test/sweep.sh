@@ -1,0 +1,20 @@
+#!/bin/sh
+# Checks the built program's sweeps against limits that can be worked out by hand.
+set -eu
+
+# Checks that a sweep with the remaining options recommends a rate from $1 to $2.
+expect_rate() {
+  low=$1
+  high=$2
+  shift 2
+  "$PROGRAM" sweep "$@" > out
+  rate=$(tr -d , < out | awk '/^The loop can take/ { print $5 }')
+  [ "$rate" -ge "$low" ] && [ "$rate" -le "$high" ] || { cat out; exit 1; }
+}
+
+# At 3 m/s, 15,428 carriers pass in an hour. A parcel takes 1.15 of them for 1.03 laps, which
+# allows 13,025 parcels, and a minute's queue is worth 1% more.
+expect_rate 12500 13200
+
+# Forty packers who take 15 s each can clear 9,600 parcels an hour, and 1.5% may be rejected.
+expect_rate 8800 9800 --pack-time 15s
