@@ -8,7 +8,7 @@ import ./machine { Layout, Side, Speed, travel_per_tick }
 import ./motion { Plan }
 import ./odometer { Odometer }
 import ./orders
-import ./parcel { Fate, Status }
+import ./parcel { Fate, Serial, Status }
 import ./ring { Ring }
 
 pub type Driver {
@@ -24,6 +24,18 @@ pub type Driver {
   last_travel: Int = 0,  // how far the loop was told to go in the last tick
 }
   claim @ring.slots.size == @layout.carriers
+
+// Whether the parcel here has been identified and recentered, and its chute is on this side.
+spec fn is_at_own_chute(layout: Layout, ring: Ring, transmitter: Size, side: Side) -> Bool {
+  transmitter < ring.slots.size
+    and ring.load_at(transmitter) is some(load)
+    and load.status.is_centered
+    and load.status.identity is :bound_for(chute)
+    and layout.chute_transmitter(chute) == transmitter
+    and machine.chute_side(chute) == side
+}
+
+spec fn settled_serials() -> [Serial] { Journal.settle.calls.map(call => call.args.serial) }
 
 pub fn Driver.new(layout: Layout, speed: Speed, max_repeat_laps: Size) -> Driver {
   Driver {
@@ -41,9 +53,42 @@ pub fn Driver.new(layout: Layout, speed: Speed, max_repeat_laps: Size) -> Driver
 pub fn Driver.request_speed(edit self, speed: Speed) { @plan.request_speed(speed) }
 
 pub fn Driver.tick(edit self) {
+  // Every order goes to all of a parcel's carriers at once.
+  claim never uses Hardware.transmit except [orders.send]
+
+  // A discharge is to the reject chute, or else to the chute that the parcel's label names.
+  claim before orders.send(ring, transmitter, _, motion) {
+    if motion is :discharge(side) {
+      transmitter == old @layout.reject_transmitter() and side == machine.reject_side
+        or is_at_own_chute(old @layout, ring, transmitter, side)
+    }
+  }
+
+  // Only these stations give orders, and each has a claim about which.
+  claim never uses orders.send except [Driver.merge, Driver.recenter, Driver.deliver, Driver.reject]
+
+  // A parcel's identity only changes under the scanner, to what was just read there.
+  claim before Ring.set_status(ring, position, status) {
+    ring.load_at(position)?.status.identity == status.identity
+      or position == old @layout.scanner()
+        and last Hardware.scan returned scan
+        and status.identity == parcel.identify(scan, old @layout.chutes)
+  }
+
+  // The journal hears of each parcel that leaves the ring, once, and of no others.
+  claim @ring.released == old @ring.released + settled_serials()
+
+  // Each parcel that's launched has a reservation of its own.
+  claim @ring.admitted == old @ring.admitted + Hardware.launch.calls.size
+
   @odometer.update(@last_travel, Hardware.read_tag())
   @feeds.poll(@now)
-  while @odometer.take_step() { @step() }
+  while @odometer.take_step() {
+    invariant @ring.released == old @ring.released + settled_serials()
+    invariant @ring.admitted == old @ring.admitted + Hardware.launch.calls.size
+
+    @step()
+  }
 
   speed = @plan.speed()
   Hardware.drive(speed)
@@ -54,6 +99,9 @@ pub fn Driver.tick(edit self) {
 
 // Moves the ring on by a position, and serves each station.
 fn Driver.step(edit self) {
+  claim @ring.released == old @ring.released + settled_serials()
+  claim @ring.admitted == old @ring.admitted + Hardware.launch.calls.size
+
   @ring.advance()
   @holds.end_arrived(@ring)
 
@@ -62,7 +110,12 @@ fn Driver.step(edit self) {
     for feed in 0..@layout.feeds { @merge(feed, overshoot) }
     @scan()
     @recenter()
-    for chute in 0..@layout.chutes by 2 { @deliver(@layout.chute_transmitter(chute), overshoot) }
+    for chute in 0..@layout.chutes by 2 {
+      invariant @ring.released == old @ring.released + settled_serials()
+
+      @deliver(@layout.chute_transmitter(chute), overshoot)
+    }
+
     @reject(overshoot)
   }
 
@@ -71,6 +124,9 @@ fn Driver.step(edit self) {
 
 // If this feed has a parcel ready, and there's room for it, times the two to meet.
 fn Driver.merge(edit self, feed: Size, overshoot: Int) {
+  claim before orders.send(_, _, _, motion) { motion is :load }
+  claim @ring.admitted == old @ring.admitted + Hardware.launch.calls.size
+
   length = @feeds.ready(feed) else return
   transmitter = machine.feed_transmitter(feed)
   is_long = length > machine.max_single_length
@@ -95,6 +151,8 @@ fn Driver.scan(edit self) {
 
 // Moves the parcel under the gauge to the middle of its belt. Discharges are timed from there.
 fn Driver.recenter(edit self) {
+  claim before orders.send(_, _, _, motion) { motion is :nudge(_) }
+
   position = @layout.scanner()
   status = @ring.load_at(position)?.status else return
   if status.is_centered { return }
@@ -105,6 +163,16 @@ fn Driver.recenter(edit self) {
 
 // Discharges the parcel at this transmitter, if it's for one of the two chutes there.
 fn Driver.deliver(edit self, transmitter: Size, overshoot: Int) {
+  claim @ring.released == old @ring.released + settled_serials()
+
+  // A parcel is only discharged once it has a place of its own in the chute that it's aimed at.
+  claim orders.send.calls.size <= 1
+  claim before orders.send(_, position, _, motion) {
+    last Chutes.book(_, chute) returned true
+      and position == old @layout.chute_transmitter(chute)
+      and motion == :discharge(machine.chute_side(chute))
+  }
+
   load = @ring.load_at(transmitter) else return
   :bound_for(chute) = load.status.identity else return
   if @layout.chute_transmitter(chute) != transmitter or not load.status.is_centered { return }
@@ -118,6 +186,9 @@ fn Driver.deliver(edit self, transmitter: Size, overshoot: Int) {
 }
 
 fn Driver.reject(edit self, overshoot: Int) {
+  claim before orders.send(_, position, _, _) { position == old @layout.reject_transmitter() }
+  claim @ring.released == old @ring.released + settled_serials()
+
   transmitter = @layout.reject_transmitter()
   load = @ring.load_at(transmitter) else return
   if not load.status.is_due_for_reject(@max_repeat_laps) { return }

@@ -86,6 +86,10 @@ pub fn Ring.reserve(edit self, position: Size, is_long: Bool) {
 
 pub fn Ring.set_status(edit self, position: Size, status: Status) {
   proved require position < @slots.size and @load_at(position) is not none
+  claim (old self).load_at(position) is some(load) and @load_at(position) == Load { ..load, status }
+  claim every carrier, slot in old @slots {
+    carrier == @carrier_at(position) or @slots[carrier] == slot
+  }
 
   edit slot = @slots[@carrier_at(position)]
   if edit slot is :lead(load) { load.status = status }
