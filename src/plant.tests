@@ -45,6 +45,14 @@ test "a long parcel can't have just one carrier" {
   expect plant.breach == :misplaced
 }
 
+test "a parcel can't get on a carrier whose belt isn't running" {
+  var plant = started([short])
+  plant.run_to(0, 2)
+  plant.launch_after(0, 210 - machine.launch_ticks(short.length))
+  plant.run_to(0, 7)
+  expect plant.breach == :misplaced
+}
+
 test "two parcels can't share a carrier" {
   var plant = started([long, short])
   plant.board(0, true)

@@ -65,6 +65,13 @@ test "the loop can stop with orders on their way, and start again" {
   expect done.ticks > run(small(0, 1), parcels, 100_000).ticks + 3000
 }
 
+test "at a crawl nothing can be timed, so parcels go round until the loop speeds up" {
+  changes = [SpeedChange { tick: 0, speed: 300 }, SpeedChange { tick: 40_000, speed: 2000 }]
+  parcels = [Parcel { length: 300, chute: 0 }, Parcel { length: 900, chute: 1, label: :double }]
+  done = run(Setup { ..small(0, 1), speed: 1000, changes, max_repeat_laps: 0 }, parcels, 100_000)
+  expect fates(done) == [(:delivered(0), 2), (:rejected(:conflicting), 2)]
+}
+
 test "when most readings are missed, parcels go round for each of the reasons" {
   parcels = wave.generate(60, Mix { long: 50, bad_labels: 0 }, 5, 1)
   done = run(Setup { ..small(70, 1, chute_capacity: 1), max_repeat_laps: 50 }, parcels, 100_000)
@@ -75,12 +82,15 @@ test "when most readings are missed, parcels go round for each of the reasons" {
 }
 
 test "a long parcel at the last feed isn't starved by the short ones before it" {
-  var parcels = List.filled(200, Parcel { length: 300, chute: 0 })
-  parcels[101].length = 1000
+  parcels = wave.generate(300, Mix { long: 15, bad_labels: 0 }, 1, 1)
   layout = Layout { feeds: 6, chutes: 1, carriers: 50 }
   conditions = Conditions { layout, missed: 0, seed: 1, pack_ticks: 1 }
   done = run(Setup { conditions, speed: 1500, max_repeat_laps: 0 }, parcels, 100_000)
-  expect done.outcomes[101].wait < done.outcomes[100].wait + 15 * machine.ticks_per_second
+
+  // They all arrive at about once, so a parcel that's starved waits far longer than the next.
+  for index in 1..parcels.size {
+    expect done.outcomes[index - 1].wait < done.outcomes[index].wait + 15 * machine.ticks_per_second
+  }
 }
 
 type Chute = Int where 0 <= it <= 5  // Chute 5 doesn't exist.

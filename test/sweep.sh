@@ -10,6 +10,7 @@ expect_rate() {
   "$PROGRAM" sweep "$@" > out
   rate=$(tr -d , < out | awk '/^The loop can take/ { print $5 }')
   [ "$rate" -ge "$low" ] && [ "$rate" -le "$high" ] || { cat out; exit 1; }
+  if grep 'wave is short' out; then exit 1; fi
 }
 
 # At 3 m/s, 15,428 carriers pass in an hour. A parcel takes 1.15 of them for 1.03 laps, which
