@@ -3,6 +3,7 @@
 ## Open questions
 - SPEC.md gives no dimensions, speeds or file formats. The machine in src/machine.stet is made up, with sizes that are usual for a cross-belt sorter. Are they close to the marketplace's?
 - SPEC.md speaks of missed sensors, and not of lost commands. So a carrier that's in range of a transmitter always hears it. If orders can be lost, two carriers can only be sure to fire together with a wire between them.
+- A missed reading is taken to give no answer, and never a wrong one. So the scanner sees both of a box's two labels or neither, and a feed's eye sees all of a parcel or none. Should wrong readings be simulated too?
 
 ## Rules that must always hold
 1. No carrier is reserved for two parcels.
@@ -12,3 +13,18 @@
 5. Every parcel that's admitted is accounted for exactly once, as delivered or as rejected.
 6. A parcel lands on the carriers and in the chute that it was aimed at, whatever the speed does and whichever readings are missed.
 7. A carrier is commanded only as it passes a transmitter.
+
+## Other rules
+- A parcel over 500 mm is long. A carrier passes every 700 mm, and the top speed is 3 m/s.
+- Parcels arrive evenly spaced, and queue without limit for the feed that's been idle the longest. A wait runs from a parcel's arrival until it's on the loop.
+- A parcel that its feed's eye missed is measured again, and never merged on a guess.
+- A feed that finds no room holds the nearest empty carriers upstream, so that the feeds before it can't starve it.
+- `--missed` applies to the tag reader, the feeds' eyes, the scanner, the gauge and the chutes' counters, each independently. It doesn't apply to the switch at a feed's gate.
+- After four pitches with no tag, the driver gives no orders until it sees one.
+- A parcel goes round again if its chute is full, its label wasn't read, it wasn't recentered or its discharge couldn't be timed. It's rejected once it has had `--repeat-laps` more laps, for its latest reason. If the reject can't be timed either, it goes round yet again.
+- A parcel with two labels, or with one for a chute that doesn't exist, is rejected as soon as that's been read.
+- A chute counts as full if it would be once the parcels on their way have landed. A missed reading of its counter can make it look full when it isn't. The reject chute never fills.
+- A `--change` starts about 5 seconds after it's asked for, and ramps at 0.4 m/s each second. Below about 0.5 m/s, merges and discharges can't be timed, so the first and last speeds have to be at least that. "loop position unsure" covers those discharges too.
+- "Carriers in use" is the share of carriers that leave the last feed loaded, over the whole run.
+- A sweep tries 1 to 3 m/s in steps of 0.5, and bisects the rate in steps of 100 an hour, with one seed. Chance can let a higher rate pass than the one that it finds. Of speeds that tie, it recommends the slowest.
+- With `--manifest`, the options that make up parcels are ignored, and so are the file's other columns.
