@@ -76,6 +76,7 @@ pub fn Ring.reserve(edit self, position: Size, is_long: Bool) {
   // No carrier is taken from another parcel.
   claim every carrier, slot in old @slots { slot is :empty or @slots[carrier] == slot }
   claim @load_at(position) == Load { serial: old @admitted, is_long }
+  claim @load_at(position)?.status.identity == :unread
   claim @admitted == old @admitted + 1 and @released == old @released
 
   lead = @carrier_at(position)
@@ -100,6 +101,7 @@ pub fn Ring.release(edit self, position: Size) {
   proved require position < @slots.size and @load_at(position) is not none
   claim (old self).load_at(position) is some(load) and @released == old @released + [load.serial]
   claim @has_room(position, false) and @admitted == old @admitted
+  claim every carrier, slot in @slots { slot is :empty or slot == old @slots[carrier] }
 
   load = @load_at(position) else panic("callers prove that there's a parcel here")
   lead = @carrier_at(position)
