@@ -10,9 +10,9 @@ Build it with `stet build -o tmp/sorter`. `tmp/sorter --help` lists the options 
     $ tmp/sorter sweep --pack-time 15s
       Speed  Parcels an hour  Repeat laps  Rejected  Carriers in use  Limited by
     1.0 m/s            4,300          608     1.00%           98.17%  queue at the feeds
-    1.5 m/s            6,500          594     1.00%           98.77%  queue at the feeds
+    1.5 m/s            6,500          588     1.00%           98.82%  queue at the feeds
     2.0 m/s            8,600          687     1.05%           98.46%  queue at the feeds
-    2.5 m/s            9,100          916     1.37%           84.57%  rejects
+    2.5 m/s            9,100          948     1.39%           84.75%  rejects
     3.0 m/s            9,200        1,138     1.50%           72.21%  rejects
 
     The loop can take 9,200 parcels an hour, at 3.0 m/s.
@@ -23,20 +23,20 @@ Build it with `stet build -o tmp/sorter`. `tmp/sorter --help` lists the options 
     $ tmp/sorter run --speed 3 --rate 9200 --pack-time 15s --change 30m=0 --change 31m=3
     Admitted                 20,000
     Delivered                19,695  98.47%
-      on the first lap       19,026  95.13%
+      on the first lap       19,089  95.44%
     Rejected                    305   1.52%
       chute full                105   0.53%
       label not read             91   0.46%
       conflicting labels        109   0.55%
-    Repeat laps               1,133
-      chute full                519
-      label not read            400
-      not recentered            213
+    Repeat laps               1,059
+      chute full                480
+      label not read            379
+      not recentered            199
       loop position unsure        1
 
-    Time                    2:11:09
-    Deliveries an hour        9,011
-    Carriers in use          72.61%
+    Time                    2:11:05
+    Deliveries an hour        9,015
+    Carriers in use          72.38%
     Longest wait            0:01:02
 
 Both commands make up 20,000 parcels, unless you give them your own, in order of arrival. A length is from 100 to 1,200 mm, and chutes are numbered from 1. The label is optional, and is `clear`, `damaged` or `double`.

@@ -135,7 +135,9 @@ fn Plant.trip(edit self, breach: Breach) { @breach = @breach else breach }
 const slip_period = 16
 
 fn Plant.move_loop(edit self) {
-  @distance += travel_per_tick(@speed) * (1000 + @slip) / 1000
+  // Only the slip is rounded. Rounding the whole would lose a fifth of the travel at a crawl.
+  travel = travel_per_tick(@speed)
+  @distance += travel + travel * @slip / 1000
   @tag = none
   if @distance < (@tags_passed + 1) * pitch { return }
 

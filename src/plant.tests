@@ -173,3 +173,14 @@ test "a parcel that's off center can go to the reject chute, but not to a custom
   plant.run_to(0, transmitter + 6)
   expect plant.breach == if transmitter == 11 { :off_center } else { none }
 }
+
+test "the loop never slips by more than the data sheet's 1%, even at a crawl" {
+  speed = each(1, 19, 21, 2500, 2999)
+  slip = each(-10, -1, 10)
+  var plant = started([])
+  plant.speed = speed
+  plant.slip = slip
+  for _ in 0..100 { plant.advance() }
+  told = 100 * 5 * speed
+  expect (plant.distance - told).abs() <= told / 100
+}

@@ -26,5 +26,8 @@ changes=$(awk 'BEGIN {
 }')
 sort_parcels 10000 --long 50 --missed 30 $changes
 
+# Ten hours at a millimeter a second, where a tick's travel is only 5 micrometers.
+sort_parcels 200 --missed 50 --seed 4 --change 20s=0.001 --change 10h=2.5
+
 # The smallest machine.
 sort_parcels 5000 --feeds 1 --chutes 1
