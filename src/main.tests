@@ -116,3 +116,20 @@ test "an option that's out of range is refused, by name" with scenarios {
     expect result.exit_code == 2 and result.stdout == "" and result.stderr.contains(complaint)
   })
 }
+
+test "the help describes every option" with scenarios {
+  (command, count) = each(("run", 16), ("sweep", 14))
+  with_tool(() => {
+    help = run_command("{command} --help").stdout
+    options = help.lines().filter(line => line.starts_with("  --"))
+    expect options.size == count
+
+    // A description comes after the option's name, and before any notes in parentheses.
+    for line in options {
+      description = line.trim().cut_text("  ").1 else ""
+      expect not description.cut('(').0.is_blank()
+    }
+
+    expect row(help, "  --change").contains("ask for a new speed") == (command == "run")
+  })
+}

@@ -37,8 +37,8 @@ pub type Command =
 pub data RunOptions {
   rate: Rate = 9000,           // how many parcels arrive in an hour
   speed: CruisingSpeed = 2.5,  // the loop's speed, in meters a second
-  // ask for a new speed at this time, as in 90s=1.2. 0 stops the loop
   ledger: Bool = false,        // print a CSV row for each parcel, in place of the summary
+  // ask for a new speed at this time, as in 90s=1.2. 0 stops the loop
   change: List<(Duration, Speed)> = [],
 }
 
