@@ -1,5 +1,9 @@
 // These tests run the real main on a simulated computer.
 import server/scenarios { CommandResult, run_command }
+import ./machine { Layout }
+import ./plant { Conditions }
+import ./simulation { Setup, SpeedChange }
+import ./sweep { Targets }
 
 const sample = """
   length_mm,chute,label
@@ -131,5 +135,90 @@ test "the help describes every option" with scenarios {
     }
 
     expect row(help, "  --change").contains("ask for a new speed") == (command == "run")
+  })
+}
+
+// The first number in the row with this title.
+fn figure(output: Str, title: Str) -> Int {
+  words = row(output, title).trim_prefix(title).words().list()
+  words[0].replace(",", "").to_int() else panic("the row has no number")
+}
+
+test "a chute takes exactly --chute-size parcels" with scenarios {
+  size = each(1, 3, 25)
+  with_tool(() => {
+    wave = "--chutes 1 --parcels 30 --bad-labels 0 --missed 0"
+    output = run_command("run {wave} --pack-time 1h --chute-size {size}").stdout
+    expect figure(output, "Delivered") == size and figure(output, "Rejected") == 30 - size
+  })
+}
+
+test "a packer frees a place after --pack-time" with scenarios {
+  // The two parcels are 10 s apart, and the second is booked about a second before it would land.
+  (time, delivered) = each(("8s", 2), ("10s", 1))
+  with_tool(() => {
+    wave = "--feeds 1 --chutes 1 --parcels 2 --rate 360 --bad-labels 0 --missed 0"
+    output = run_command("run {wave} --chute-size 1 --repeat-laps 0 --pack-time {time}").stdout
+    expect figure(output, "Delivered") == delivered
+  })
+}
+
+test "an unreadable parcel gets exactly --repeat-laps more laps" with scenarios {
+  laps = each(0, 1, 3, 40)
+  with_tool(() => {
+    output = run_command("run {small} --missed 0 --manifest wave.csv --repeat-laps {laps}").stdout
+    expect figure(output, "Repeat laps") == laps
+  })
+}
+
+test "the scanner fails to read about --missed percent of the labels" with scenarios {
+  // Each range is about three standard deviations either way.
+  (missed, fewest, most) = each((0, 0, 0), (10, 15, 45), (30, 65, 115))
+  with_tool(() => {
+    command = "run {small} --parcels 300 --bad-labels 0 --repeat-laps 0 --pack-time 1s --ledger"
+    ledger = run_command("{command} --missed {missed}").stdout
+    expect fewest <= ledger.count("label not read") <= most
+  })
+}
+
+test "a sweep allows up to --max-rejects percent" with scenarios {
+  // The chute has room for three of the four parcels, at any rate.
+  (allowed, is_met) = each(("24.99", false), ("25", true))
+  with_tool(() => {
+    wave = "--feeds 1 --chutes 1 --parcels 4 --bad-labels 0 --missed 0 --repeat-laps 0"
+    output =
+      run_command("sweep {wave} --chute-size 3 --pack-time 1h --max-rejects {allowed}").stdout
+    expect output.contains("The loop can take") == is_met
+    expect row(output, "3.0 m/s").ends_with("rejects") == not is_met
+  })
+}
+
+// No two of these are alike, and none is a default.
+const unusual = "--parcels 25 --long 40 --bad-labels 12 --feeds 3 --chutes 2 --carriers 37"
+  + " --chute-size 4 --pack-time 7s --missed 20 --repeat-laps 5 --seed 9"
+
+fn unusual_wave() -> List<Parcel> { wave.generate(25, Mix { long: 40, bad_labels: 12 }, 2, 9) }
+
+fn unusual_setup() -> Setup {
+  layout = Layout { feeds: 3, chutes: 2, carriers: 37, chute_capacity: 4 }
+  conditions = Conditions { layout, missed: 20, seed: 9, pack_ticks: 1400 }
+  Setup { conditions, speed: 1750, max_repeat_laps: 5 }
+}
+
+test "a run is given every option, in the simulation's units" with scenarios {
+  changes = [SpeedChange { tick: 600, speed: 0 }, SpeedChange { tick: 2400, speed: 2900 }]
+  run = simulation.run(Setup { ..unusual_setup(), changes }, unusual_wave(), 6100)
+  with_tool(() => {
+    command = "run {unusual} --speed 1.75 --rate 6100 --change 3s=0 --change 12s=2.9"
+    expect run_command(command).stdout == report.summary(run)
+    expect run_command("{command} --ledger").stdout == report.ledger(run, unusual_wave())
+  })
+}
+
+test "a sweep is given every option, in the simulation's units" with scenarios {
+  targets = Targets { max_wait: 2200, max_rejects: 8 }
+  expected = report.capacity(sweep.search(unusual_setup(), unusual_wave(), targets))
+  with_tool(() => {
+    expect run_command("sweep {unusual} --max-wait 11s --max-rejects 8").stdout == expected
   })
 }

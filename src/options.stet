@@ -53,6 +53,8 @@ pub data SweepOptions {
 pub SweepOptions is cli.Cli { max_rejects as "--max-rejects PERCENT" }
 
 pub fn SweepOptions.targets(self) -> Targets {
+  claim result.max_wait == @max_wait.ms() / 5 and result.max_rejects == @max_rejects
+
   Targets { max_wait: @max_wait.ms() / machine.tick_ms, max_rejects: @max_rejects }
 }
 
@@ -75,6 +77,23 @@ fn Options.conditions(self) -> Conditions {
 }
 
 pub fn Options.setup(self, run: RunOptions = RunOptions {}) -> Setup {
+  // The run gets each of these as it was given, however large it is.
+  claim if succeeds {
+    layout = result.conditions.layout
+    layout.feeds == @feeds
+      and layout.chutes == @chutes
+      and layout.chute_capacity == @chute_size
+      and (@carriers is none or layout.carriers == @carriers)
+  }
+
+  claim if succeeds {
+    result.conditions.missed == @missed
+      and result.conditions.seed == @seed
+      and result.conditions.pack_ticks == @pack_time.ms().ceil_div(5)
+      and result.max_repeat_laps == @repeat_laps
+      and result.speed == run.speed.units
+  }
+
   changes = run.change
     .map(((time, speed)) => SpeedChange { tick: ticks(time), speed: speed.units })
     .sorted_by(change => change.tick)
