@@ -184,3 +184,152 @@ test "the loop never slips by more than the data sheet's 1%, even at a crawl" {
   told = 100 * 5 * speed
   expect (plant.distance - told).abs() <= told / 100
 }
+
+// The rest show that the plant is as hard on the driver as it's meant to be. If it went easy, the
+// driver's tests would all still pass.
+
+test "the loop slips by anything up to 1% either way, and keeps that up for 16 carriers" {
+  var plant = started([]), slips = Set<Int>()
+  for _ in 0..200 {
+    // At 2 m/s, a tick's travel is 10,000 micrometers, so a part in a thousand is 10 of them.
+    var travels = Set<Int>()
+    until = plant.tags_passed + 16
+    while plant.tags_passed < until {
+      from = plant.distance
+      plant.advance()
+      travels.add(plant.distance - from)
+    }
+
+    expect travels.size == 1
+    for travel in travels { slips.add((travel - 10_000) / 10) }
+  }
+
+  expect slips.keys().sorted() == List.filled_by(21, index => index - 10)
+}
+
+type Sensor = tag_reader | eye | scanner | gauge | counter
+
+// Runs on to the sensor's next reading, and says whether the driver would get it.
+fn Plant.is_read(edit self, sensor: Sensor) -> Bool {
+  @advance()
+  match sensor {
+    :tag_reader => {
+      passed = @tags_passed
+      while @tags_passed == passed { @advance() }
+      @read_tag() is not none
+    }
+    :eye => {
+      @remeasure(0)
+      var was_seen = false
+      while @read_feeds().gates == 0 {
+        @advance()
+        was_seen = was_seen or @read_feeds().eyes != 0
+      }
+
+      was_seen
+    }
+    :scanner => @scan() is not :no_read
+    :gauge => @gauge() is not none
+    :counter => @count_packed(0) is not none
+  }
+}
+
+// One parcel is standing under the scanner, and another is at the feed's gate.
+fn with_parcels_in_view(missed: MissPercent, seed: Int) -> Plant {
+  var plant = started([short, short])
+  plant.board(0, false)
+  plant.run_to(0, 8)
+  plant.speed = 0
+  plant.conditions.missed = missed
+  plant.rng = Plant.new(Conditions { ..plant.conditions, seed }, [], 1).rng
+  plant
+}
+
+test "each sensor misses its share of readings, early and late in a run" {
+  sensor = each(Sensor.all)
+
+  // Each range is at least three standard deviations either way.
+  (missed, fewest, most) = each((0, 0, 0), (5, 28, 72), (40, 350, 450), (90, 870, 930))
+  var plant = with_parcels_in_view(MissPercent(missed), 1)
+  if sensor is :tag_reader { plant.speed = 3000 }
+  for _ in 0..2 {
+    var misses = 0
+    for _ in 0..1000 { misses += Int(not plant.is_read(sensor)) }
+    expect fewest <= misses <= most
+  }
+
+  expect plant.breach is none
+}
+
+test "the scanner and the gauge miss independently, and as the seed says" {
+  var outcomes = List<List<(Bool, Bool)>>()
+  for seed in [1, 2] {
+    var plant = with_parcels_in_view(50, seed), pairs = List<(Bool, Bool)>()
+    for _ in 0..1000 {
+      pairs.push((plant.scan() is :no_read, plant.gauge() is none))
+    }
+
+    for pair in [(false, false), (false, true), (true, false), (true, true)] {
+      expect 205 <= pairs.count(each => each == pair) <= 295
+    }
+
+    outcomes.push(pairs)
+  }
+
+  expect outcomes[0] != outcomes[1]
+}
+
+test "parcels come aboard up to 150 mm to either side" {
+  var offsets = List<Int>()
+  for seed in 0..200 {
+    var plant = started([short])
+    plant.rng = random.stream(seed, 0)
+    plant.board(0, false)
+    plant.run_to(0, 8)
+    offsets.push(plant.gauge() else panic("no readings are missed"))
+  }
+
+  expect offsets.all(offset => offset.abs() <= 150 * mm)
+  expect offsets.any(offset => offset < -140 * mm) and offsets.any(offset => offset > 140 * mm)
+}
+
+test "a parcel has 100 mm to spare at each end of its carriers, and no more" {
+  // A tick is 10 mm.
+  is_long = each(false, true)
+  late = each(-11, -9, 9, 11)
+  var plant = started([if is_long { long } else { short }])
+  plant.board(0, is_long, late)
+  expect plant.breach == if late.abs() < 10 { none } else { :misplaced }
+}
+
+test "a chute's mouth is 1,600 mm long, and the reject chute's is 2,100 mm" {
+  // The parcel takes up 500 mm of that, and a tick is 10 mm.
+  (transmitter, side, spare) = each((11, Side.left, 55), (15, Side.right, 80))
+  late = each(-1, 1) * (spare + each(-3, 3))
+  var plant = started([short])
+  plant.board(0, false)
+  plant.fire(0, transmitter, side, 150 + late)
+  expect plant.breach == if late.abs() < spare { none } else { :spilled }
+}
+
+test "a transmitter reaches 200 mm past its position, and 900 mm before it" {
+  (past, is_heard) = each((200, true), (201, false), (-900, true), (-901, false))
+  var plant = started([])
+  plant.distance = 2 * pitch + past * mm
+  plant.receive(2, Order { carrier: 0, delay: 1, motion: :load })
+  expect plant.breach == if is_heard { none } else { :out_of_range }
+}
+
+test "a parcel that's off center falls early or late, by the time that its belt takes" {
+  (across, ticks) = each((-150, 75), (0, 60), (150, 45))
+  var plant = started([short])
+  plant.board(0, false)
+  plant.recenter(0)
+  plant.run_to(0, 11)
+  plant.receive(11, Order { carrier: 0, delay: 1, motion: :nudge(across * mm) })
+  plant.run_to(0, 15)
+  plant.receive(15, Order { carrier: 0, delay: 150, motion: :discharge(:right) })
+  ordered_at = plant.now
+  while not plant.is_finished() { plant.advance() }
+  expect plant.now - ordered_at == 150 + ticks
+}
