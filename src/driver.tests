@@ -1,6 +1,6 @@
 import ./ledger { Ledger }
 import ./machine { Length, mm, pitch }
-import ./plant { Conditions, MissPercent, Plant }
+import ./plant { Conditions, Errors, Hardship, MissPercent, Period, Plant, advance_under }
 import ./wave { Parcel }
 
 const layout = Layout { feeds: 2, chutes: 3, carriers: 30 }
@@ -67,4 +67,62 @@ test "a parcel is delivered, and one that finds the chute full goes round twice 
 
   expect ledger.accounts.map(account => (account.fate, account.repeat_laps))
     == [(:delivered(2), 0), (:rejected(:chute_full), 2)]
+}
+
+// The one feed's transmitter is 15 positions before that of chute 4, and 25 before the reject's.
+const long_loop = Layout { feeds: 1, chutes: 10, carriers: 33, chute_capacity: 1000 }
+
+// Sorts these parcels, while the loop is asked for each of these speeds in turn, 5 seconds apart.
+fn worst_errors(parcels: [Parcel], speeds: [Speed], hardship: Hardship) -> Errors {
+  // At this rate, parcels come at all points between one tag and the next.
+  var plant = Plant.new(Conditions { layout: long_loop, missed: 0, seed: 1 }, parcels, 1700)
+  var driver = Driver.new(long_loop, speeds[0], 100)
+  var ledger = Ledger.new(parcels.size), worst = Errors {}
+  while not plant.is_finished() {
+    if speeds.get(plant.now / 1000) is some(speed) { driver.request_speed(speed) }
+    with Hardware = edit plant, Journal = edit ledger { driver.tick() }
+    advance_under(hardship, edit plant, edit worst)
+    expect plant.breach is none
+  }
+
+  worst
+}
+
+// At a steady speed, times always round to ticks in the same way. So this tries several.
+fn worst_at_top_speeds(parcel: Parcel, hardship: Hardship) -> Errors {
+  all = List.filled_by(9, less => worst_errors(List.filled(50, parcel), [3000 - less], hardship))
+  Errors {
+    boarding: all.map(errors => errors.boarding).max() else 0,
+    landing: all.map(errors => errors.landing).max() else 0,
+  }
+}
+
+// A parcel's orders to board and to leave both come at the end of the longest blind run, with the
+// loop slipping by the most one way and then the other, so that the two errors add up. The lower
+// limits show that the test really does get near the worst.
+test "the worst slip, the longest blind run and the longest parcels stay within the margins" {
+  length = each(500, 1200)
+  hardship = Hardship { tag_period: 5, slip_period: 15, off_center: none }
+  worst = worst_at_top_speeds(Parcel { length, chute: 4 }, hardship)
+  expect 70 * mm <= worst.boarding <= 77 * mm
+  expect 110 * mm <= worst.landing <= 2 * 77 * mm
+}
+
+// Being 150 mm off center moves its fall by 15 ticks, or 228 mm. The mouth has 450 mm to spare.
+test "the longest parcel fits the reject chute in the worst case, even if it wasn't recentered" {
+  hardship = Hardship { tag_period: 5, slip_period: 25, off_center: each(Side.all) }
+  worst = worst_at_top_speeds(Parcel { length: 1200, chute: 4, label: :double }, hardship)
+  expect 320 * mm <= worst.landing <= (2 * 77 + 228) * mm
+}
+
+test "any parcel stays within the margins while the speed changes, even if few tags are read" (
+  lengths: [Length; 8],
+  speeds: [Speed; 4],
+  last: CruisingSpeed,
+  slip_period: Period,
+) {
+  parcels = lengths.map(length => Parcel { length, chute: 4 })
+  hardship = Hardship { tag_period: each(5, 15), slip_period, off_center: none }
+  worst = worst_errors(parcels, copy speeds[..] + [last], hardship)
+  expect worst.boarding <= 77 * mm and worst.landing <= 2 * 77 * mm
 }

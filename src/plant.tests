@@ -333,3 +333,41 @@ test "a parcel that's off center falls early or late, by the time that its belt 
   while not plant.is_finished() { plant.advance() }
   expect plant.now - ordered_at == 150 + ticks
 }
+
+// The worst that the data sheet allows, for the driver's tests. Chance would almost never draw it.
+pub data Hardship {
+  tag_period: Period,   // only one tag in this many is read
+  slip_period: Period,  // after this many carriers, the slip swings from one limit to the other
+  off_center: Side?,    // parcels stay as far to this side as they can slide, even if nudged
+}
+
+pub type Period = Int where 1 <= it <= 25
+
+// The furthest that any parcel has been from the middle of its carriers, and of its chute.
+pub data Errors { boarding: Int = 0, landing: Int = 0 }
+
+pub fn advance_under(hardship: Hardship, edit plant: Plant, edit worst: Errors) {
+  plant.slip = if plant.tags_passed / hardship.slip_period % 2 == 0 { max_slip } else { -max_slip }
+  var riders = List<(Size, Rider)>()
+  for carrier, edit belt in plant.belts {
+    if edit belt.cargo is :front(rider) {
+      if hardship.off_center is some(side) { rider.across = side.sign * max_slide }
+      riders.push((carrier, rider))
+    }
+  }
+
+  plant.advance()
+  if plant.tags_passed % hardship.tag_period != 0 { plant.tag = none }
+
+  for (carrier, rider) in riders {
+    middle = if rider.is_long { pitch / 2 } else { 0 }
+    worst.boarding = max(worst.boarding, (rider.behind - middle).abs())
+    transmitter = match (plant.trips[rider.serial].landing else continue) {
+      :customer(chute) => plant.conditions.layout.chute_transmitter(chute)
+      :reject => plant.conditions.layout.reject_transmitter()
+    }
+
+    past = plant.distance_past(transmitter + machine.warning, carrier, rider.behind)
+    worst.landing = max(worst.landing, past.abs())
+  }
+}
