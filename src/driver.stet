@@ -1,7 +1,7 @@
 // The controller. Its scan cycle runs once a tick, and sees the sorter only through Hardware.
 import ./chutes { Chutes }
 import ./feeds { Feeds }
-import ./hardware { Hardware }
+import ./hardware { Hardware, Motion }
 import ./holds { Holds }
 import ./ledger { Journal }
 import ./machine { Layout, Side, Speed, travel_per_tick }
@@ -24,6 +24,7 @@ pub type Driver {
   last_travel: Int = 0,  // how far the loop was told to go in the last tick
 }
   claim @ring.slots.size == @layout.carriers
+  claim @chutes.tallies.size == @layout.chutes and @chutes.capacity == @layout.chute_capacity
 
 // Whether the parcel here has been identified and recentered, and its chute is on this side.
 spec fn is_at_own_chute(layout: Layout, ring: Ring, transmitter: Size, side: Side) -> Bool {
@@ -33,6 +34,18 @@ spec fn is_at_own_chute(layout: Layout, ring: Ring, transmitter: Size, side: Sid
     and load.status.identity is :bound_for(chute)
     and layout.chute_transmitter(chute) == transmitter
     and machine.chute_side(chute) == side
+}
+
+// Whether this motion, ordered at this transmitter, fires a parcel at the chute that its fate
+// names.
+spec fn is_fired_at(fate: Fate, layout: Layout, transmitter: Size, motion: Motion) -> Bool {
+  match fate {
+    :delivered(chute) => chute < layout.chutes
+      and transmitter == layout.chute_transmitter(chute)
+      and motion == :discharge(machine.chute_side(chute))
+    :rejected(_) =>
+      transmitter == layout.reject_transmitter() and motion == :discharge(machine.reject_side)
+  }
 }
 
 spec fn settled_serials() -> [Serial] { Journal.settle.calls.map(call => call.args.serial) }
@@ -64,8 +77,10 @@ pub fn Driver.tick(edit self) {
     }
   }
 
-  // Only these stations give orders, and each has a claim about which.
-  claim never uses orders.send except [Driver.merge, Driver.recenter, Driver.deliver, Driver.reject]
+  // Only these give orders, and each has a claim about which. Only these stations discharge.
+  claim never uses orders.send except [Driver.merge, Driver.recenter, Driver.discharge]
+  claim never uses Driver.discharge except [Driver.deliver, Driver.reject]
+  claim never uses Journal.settle except [Driver.discharge]
 
   // A parcel's identity only changes under the scanner, to what was just read there.
   claim before Ring.set_status(ring, position, status) {
@@ -77,6 +92,13 @@ pub fn Driver.tick(edit self) {
 
   // The journal hears of each parcel that leaves the ring, once, and of no others.
   claim @ring.released == old @ring.released + settled_serials()
+
+  // A parcel is only settled straight after its own discharge, at the chute that its fate names.
+  claim before Journal.settle(serial, fate) {
+    last orders.send(records, transmitter, _, ordered) returned _
+      and records.load_at(transmitter)?.serial == serial
+      and is_fired_at(fate, old @layout, transmitter, ordered)
+  }
 
   // Each parcel that's launched has a reservation of its own.
   claim @ring.admitted == old @ring.admitted + Hardware.launch.calls.size
@@ -199,6 +221,12 @@ fn Driver.reject(edit self, overshoot: Int) {
 // The carriers can be freed at once, since they'll have fired before they come to a feed.
 fn Driver.discharge(edit self, transmitter: Size, delay: Size, side: Side, fate: Fate) {
   proved require transmitter < @ring.slots.size and @ring.load_at(transmitter) is not none
+
+  // Each discharge is one order, and one entry in the journal for the parcel that got it.
+  claim orders.send.calls.size == 1
+  claim (old @ring).load_at(transmitter) is some(fired) and settled_serials() == [fired.serial]
+  claim @ring.released == old @ring.released + settled_serials()
+  claim before orders.send(ring, position, _, _) { ring == old @ring and position == transmitter }
 
   load = @ring.load_at(transmitter) else panic("callers prove that there's a parcel here")
   orders.send(@ring, transmitter, delay, :discharge(side))

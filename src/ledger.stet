@@ -30,6 +30,10 @@ pub Ledger is Journal {
   }
 
   fn settle(edit self, serial: Serial, fate: Fate) {
+    // It records this fate for this parcel, and never replaces one.
+    claim old @accounts[serial].fate is none and @accounts[serial].fate == fate
+    claim every other, account in old @accounts { other == serial or @accounts[other] == account }
+
     if @accounts[serial].fate is not none { panic("the driver settled a parcel twice") }
     @accounts[serial].fate = fate
   }

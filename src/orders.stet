@@ -30,6 +30,11 @@ pub fn send(ring: Ring, transmitter: Size, delay: Size, motion: Motion) {
     position == transmitter and order.delay == delay and order.motion == motion
   }
 
+  // A parcel that's been discharged gets no more orders.
+  claim before Hardware.transmit(_, _) {
+    ring.load_at(transmitter) is some(target) and not ring.released.has(target.serial)
+  }
+
   load = ring.load_at(transmitter) else panic("callers prove that there's a parcel here")
   carrier = ring.carrier_at(transmitter)
   Hardware.transmit(transmitter, Order { carrier, delay, motion })
