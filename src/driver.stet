@@ -69,6 +69,15 @@ pub fn Driver.tick(edit self) {
   // Every order goes to all of a parcel's carriers at once.
   claim never uses Hardware.transmit except [orders.send]
 
+  // Orders only go out from a position that has a transmitter.
+  claim before Hardware.transmit(position, _) { old @layout.has_transmitter(position) }
+
+  // Only merges admit parcels, and only steps give orders or change what's known of a parcel.
+  claim never uses Ring.reserve except [Driver.merge]
+  claim never uses Hardware.launch except [Driver.merge]
+  claim never uses orders.send except [Driver.step]
+  claim never uses Ring.set_status except [Driver.step]
+
   // A discharge is to the reject chute, or else to the chute that the parcel's label names.
   claim before orders.send(ring, transmitter, _, motion) {
     if motion is :discharge(side) {
@@ -88,6 +97,19 @@ pub fn Driver.tick(edit self) {
       or position == old @layout.scanner()
         and last Hardware.scan returned scan
         and status.identity == parcel.identify(scan, old @layout.chutes)
+  }
+
+  // A parcel only counts as recentered once it's been nudged back by what the gauge read.
+  claim before Ring.set_status(ring, position, status) {
+    if status.is_centered and ring.load_at(position)?.status.is_centered != true {
+      position == old @layout.scanner()
+        and last Hardware.gauge returned reading
+        and reading is some(offset)
+        and last orders.send(records, transmitter, _, ordered) returned _
+        and records == ring
+        and transmitter == position
+        and ordered == :nudge(-offset)
+    }
   }
 
   // The journal hears of each parcel that leaves the ring, once, and of no others.
@@ -124,6 +146,12 @@ fn Driver.step(edit self) {
   claim @ring.released == old @ring.released + settled_serials()
   claim @ring.admitted == old @ring.admitted + Hardware.launch.calls.size
 
+  // Nothing is ordered, launched or read at the gantry unless the driver is sure of its position.
+  claim before Hardware.transmit(_, _) { old @odometer.is_sure() }
+  claim before Hardware.launch(_, _) { old @odometer.is_sure() }
+  claim before Hardware.scan() { old @odometer.is_sure() }
+  claim before Hardware.gauge() { old @odometer.is_sure() }
+
   @ring.advance()
   @holds.end_arrived(@ring)
 
@@ -148,6 +176,17 @@ fn Driver.step(edit self) {
 fn Driver.merge(edit self, feed: Size, overshoot: Int) {
   claim before orders.send(_, _, _, motion) { motion is :load }
   claim @ring.admitted == old @ring.admitted + Hardware.launch.calls.size
+
+  // The parcel that's launched has carriers at its own feed, and two if it measured over 500 mm.
+  claim before Hardware.launch(launched, _) {
+    launched == feed
+      and old @feeds.ready(feed) is some(measured)
+      and last orders.send(records, position, _, _) returned _
+      and position == machine.feed_transmitter(feed)
+      and records.load_at(position) is some(load)
+      and load.serial == old @ring.admitted
+      and load.is_long == (measured > 500)
+  }
 
   length = @feeds.ready(feed) else return
   transmitter = machine.feed_transmitter(feed)

@@ -20,6 +20,11 @@ pub fn Odometer.new(carriers: CarrierCount) -> Odometer { Odometer { lap: carrie
 
 // Accounts for one tick, in which the loop was told to go `travel`, and `tag` passed the reader.
 pub fn Odometer.update(edit self, travel: Int, tag: Size?) {
+  // Only a tag counts as a fix.
+  claim if tag is none {
+    @fixed_at == old @fixed_at and @distance == old @distance + travel
+  }
+
   @distance += travel
   carrier = tag else return
 
@@ -36,9 +41,16 @@ pub fn Odometer.take_step(edit self) -> Bool {
   true
 }
 
+// Whether the last tag was at most 2,900 mm ago, and the last step at most 100 mm ago.
+pub spec fn Odometer.is_sure(self) -> Bool {
+  @distance - @fixed_at <= 2900 * mm and @distance - @stepped_to <= 100 * mm
+}
+
 // How far the carriers are past the positions of the step that was just taken, or none if that
 // isn't known well enough to act on.
 pub fn Odometer.overshoot(self) -> Int? {
+  claim (result is not none) == @is_sure()
+
   overshoot = @distance - @stepped_to
   is_sure = @distance - @fixed_at <= max_blind_distance and overshoot <= max_overshoot
   if is_sure { overshoot } else { none }

@@ -77,6 +77,7 @@ pub fn Ring.reserve(edit self, position: Size, is_long: Bool) {
   claim every carrier, slot in old @slots { slot is :empty or @slots[carrier] == slot }
   claim @load_at(position) == Load { serial: old @admitted, is_long }
   claim @load_at(position)?.status.identity == :unread
+  claim @load_at(position)?.status.is_centered == false
   claim @admitted == old @admitted + 1 and @released == old @released
 
   lead = @carrier_at(position)
