@@ -50,6 +50,14 @@ spec fn is_fired_at(fate: Fate, layout: Layout, transmitter: Size, motion: Motio
 
 spec fn settled_serials() -> [Serial] { Journal.settle.calls.map(call => call.args.serial) }
 
+// Whether each chute's bookings have grown by just the deliveries to it that are in the journal.
+spec fn bookings_match(earlier: Chutes, later: Chutes) -> Bool {
+  later.tallies.size == earlier.tallies.size and every chute, tally in earlier.tallies {
+    later.tallies[chute].booked
+      == tally.booked + Journal.settle.calls.count(call => call.args.fate == :delivered(chute))
+  }
+}
+
 pub fn Driver.new(layout: Layout, speed: Speed, max_repeat_laps: Size) -> Driver {
   Driver {
     layout,
@@ -122,6 +130,9 @@ pub fn Driver.tick(edit self) {
       and is_fired_at(fate, old @layout, transmitter, ordered)
   }
 
+  // No delivery goes unbooked, and no booking is lost.
+  claim bookings_match(old @chutes, @chutes)
+
   // Each parcel that's launched has a reservation of its own.
   claim @ring.admitted == old @ring.admitted + Hardware.launch.calls.size
 
@@ -129,6 +140,7 @@ pub fn Driver.tick(edit self) {
   @feeds.poll(@now)
   while @odometer.take_step() {
     invariant @ring.released == old @ring.released + settled_serials()
+    invariant bookings_match(old @chutes, @chutes)
     invariant @ring.admitted == old @ring.admitted + Hardware.launch.calls.size
 
     @step()
@@ -143,6 +155,7 @@ pub fn Driver.tick(edit self) {
 
 // Moves the ring on by a position, and serves each station.
 fn Driver.step(edit self) {
+  claim bookings_match(old @chutes, @chutes)
   claim @ring.released == old @ring.released + settled_serials()
   claim @ring.admitted == old @ring.admitted + Hardware.launch.calls.size
 
@@ -162,6 +175,7 @@ fn Driver.step(edit self) {
     @recenter()
     for chute in 0..@layout.chutes by 2 {
       invariant @ring.released == old @ring.released + settled_serials()
+      invariant bookings_match(old @chutes, @chutes)
 
       @deliver(@layout.chute_transmitter(chute), overshoot)
     }
@@ -224,6 +238,7 @@ fn Driver.recenter(edit self) {
 
 // Discharges the parcel at this transmitter, if it's for one of the two chutes there.
 fn Driver.deliver(edit self, transmitter: Size, overshoot: Int) {
+  claim bookings_match(old @chutes, @chutes)
   claim @ring.released == old @ring.released + settled_serials()
 
   // A parcel is only discharged once it has a place of its own in the chute that it's aimed at.
@@ -249,6 +264,7 @@ fn Driver.deliver(edit self, transmitter: Size, overshoot: Int) {
 fn Driver.reject(edit self, overshoot: Int) {
   claim before orders.send(_, position, _, _) { position == old @layout.reject_transmitter() }
   claim @ring.released == old @ring.released + settled_serials()
+  claim bookings_match(old @chutes, @chutes)
 
   transmitter = @layout.reject_transmitter()
   load = @ring.load_at(transmitter) else return
