@@ -46,6 +46,15 @@ pub fn Run.longest_wait(self) -> Size { @outcomes.max_by(each => each.wait)?.wai
 pub fn run(setup: Setup, parcels: [Parcel], rate: Rate) -> Run {
   claim result.outcomes.size == parcels.size
 
+  // A sound driver never trips these checks, so no test would notice if they were dropped.
+  claim if succeeds {
+    every Plant.advance(judge) returned _ { judge.breach is none }
+  }
+
+  claim if succeeds {
+    last reconcile returned checked and checked == result.outcomes
+  }
+
   var plant = Plant.new(setup.conditions, parcels, rate)
   var driver = Driver.new(setup.conditions.layout, setup.speed, setup.max_repeat_laps)
   var ledger = Ledger.new(parcels.size)
