@@ -136,6 +136,18 @@ pub fn Driver.tick(edit self) {
   // Each parcel that's launched has a reservation of its own.
   claim @ring.admitted == old @ring.admitted + Hardware.launch.calls.size
 
+  // The loop is driven as planned, and the odometer is given that travel and the tag that was read.
+  claim Hardware.drive.calls.size == 1 and @last_travel == (old @plan).covered(1)
+  claim before Hardware.drive(speed) { travel_per_tick(speed) == (old @plan).covered(1) }
+  claim every ticks in 1..motion.horizon {
+    @plan.covered(ticks - 1) == (old @plan).covered(ticks) - @last_travel
+  }
+
+  claim Odometer.update.calls.size == 1
+  claim before Odometer.update(_, travel, tag) {
+    travel == old @last_travel and last Hardware.read_tag returned reading and reading == tag
+  }
+
   @odometer.update(@last_travel, Hardware.read_tag())
   @feeds.poll(@now)
   while @odometer.take_step() {
