@@ -20,6 +20,11 @@ pub const max_speed_step = 2
 // The loop runs up to this many parts in a thousand faster or slower than it's told to.
 pub const max_slip = 10
 
+// Whether a loop that was told to go one distance could really have gone the other.
+pub spec fn is_within_slip(told: Int, moved: Int) -> Bool {
+  1000 * (moved - told).abs() <= max_slip * told
+}
+
 // The lengths of parcel that the machine takes, in millimeters.
 pub type Length = Int where min_length <= it <= max_length
 pub const min_length = 100

@@ -1,7 +1,8 @@
 // Times orders, and sends them to a parcel's carriers.
 import ./hardware { Hardware, Motion, Order }
-import ./machine { belt_travel_per_tick, exit_run, pitch, warning }
+import ./machine { belt_travel_per_tick, exit_run, is_within_slip, mm, pitch, warning }
 import ./motion { Plan }
+import ./odometer { Odometer }
 import ./ring { Ring, behind }
 
 // How long until a parcel whose lead is at a transmitter has its middle at that transmitter's feed
@@ -9,6 +10,26 @@ import ./ring { Ring, behind }
 pub fn ticks_to_station(plan: Plan, overshoot: Int, is_long: Bool) -> Size? {
   middle_behind_lead = if is_long { pitch / 2 } else { 0 }
   plan.ticks_to_cover(warning * pitch + middle_behind_lead - overshoot)
+}
+
+// The timing margin. Say that the loop has really gone `actual` when an order is timed, and goes
+// `moved` further in the time that the order gives. The middle of the parcel's carriers is then
+// within 77 mm of the station: 29 for slip since the last tag, 25 for slip from here on, 8 for the
+// fix, and 15 for rounding to a tick.
+pub proof fn meets_station(plan: Plan, odometer: Odometer, is_long: Bool, actual: Int, moved: Int) {
+  require odometer.tracks(actual)
+
+  claim if odometer.overshoot() is some(overshoot)
+      and overshoot >= 0
+      and ticks_to_station(plan, overshoot, is_long) is some(ticks)
+      and is_within_slip(plan.covered(ticks), moved) {
+    middle = odometer.past_step(actual + moved) - if is_long { 350 * mm } else { 0 }
+    (middle - warning * pitch).abs() <= 77 * mm
+  }
+
+  // That's less than the longest parcel has to spare at each end of one carrier, or of two.
+  claim machine.max_single_length * mm + 2 * 77 * mm < pitch
+  claim machine.max_length * mm + 2 * 77 * mm < 2 * pitch
 }
 
 // When to start the belts, so that the parcel falls just as it's level with the chute.

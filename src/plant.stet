@@ -53,6 +53,9 @@ type Action =
   | belt_starts(carrier: Size)
   | drops(carrier: Size, side: Side)
 
+// In parts of a thousand.
+type Slip = Int where -max_slip <= it <= max_slip
+
 pub type Plant {
   conditions: Conditions,
   rng: random.Rng,
@@ -62,7 +65,7 @@ pub type Plant {
 
   // The loop
   speed: Speed = 0,
-  slip: Int = 0,
+  slip: Slip = 0,
   pub readonly distance: Int = 0,  // how far it has gone since carrier 0 was at the tag reader
   tags_passed: Size = 0,
   tag: Size? = none,
@@ -135,6 +138,8 @@ fn Plant.trip(edit self, breach: Breach) { @breach = @breach else breach }
 const slip_period = 16
 
 fn Plant.move_loop(edit self) {
+  claim machine.is_within_slip(travel_per_tick(old @speed), @distance - old @distance)
+
   // Only the slip is rounded. Rounding the whole would lose a fifth of the travel at a crawl.
   travel = travel_per_tick(@speed)
   @distance += travel + travel * @slip / 1000
