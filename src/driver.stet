@@ -36,8 +36,7 @@ spec fn is_at_own_chute(layout: Layout, ring: Ring, transmitter: Size, side: Sid
     and machine.chute_side(chute) == side
 }
 
-// Whether this motion, ordered at this transmitter, fires a parcel at the chute that its fate
-// names.
+// Whether this order fires a parcel at the chute that its fate names.
 spec fn is_fired_at(fate: Fate, layout: Layout, transmitter: Size, motion: Motion) -> Bool {
   match fate {
     :delivered(chute) => chute < layout.chutes
@@ -45,6 +44,15 @@ spec fn is_fired_at(fate: Fate, layout: Layout, transmitter: Size, motion: Motio
       and motion == :discharge(machine.chute_side(chute))
     :rejected(_) =>
       transmitter == layout.reject_transmitter() and motion == :discharge(machine.reject_side)
+  }
+}
+
+// How early a belt starts: by half of its run to load, or by a parcel's run to the edge.
+spec fn lead_time(motion: Motion) -> Int {
+  if motion is :load {
+    machine.load_ticks / 2
+  } else {
+    machine.exit_run / machine.belt_travel_per_tick
   }
 }
 
@@ -177,6 +185,16 @@ fn Driver.step(edit self) {
   claim before Hardware.scan() { old @odometer.is_sure() }
   claim before Hardware.gauge() { old @odometer.is_sure() }
 
+  // Loading and discharging are timed from where the loop is now, as orders.meets_station assumes.
+  claim before orders.send(ring, transmitter, delay, motion) {
+    if motion is not :nudge(_) {
+      old @odometer.overshoot() is some(overshoot)
+        and ring.load_at(transmitter) is some(load)
+        and orders.ticks_to_station(old @plan, overshoot, load.is_long) is some(ticks)
+        and ticks == delay + lead_time(motion)
+    }
+  }
+
   @ring.advance()
   @holds.end_arrived(@ring)
 
@@ -212,6 +230,13 @@ fn Driver.merge(edit self, feed: Size, overshoot: Int) {
       and records.load_at(position) is some(load)
       and load.serial == old @ring.admitted
       and load.is_long == (measured > 500)
+  }
+
+  // It gets to the loop halfway through the run of its carriers' belts.
+  claim before Hardware.launch(_, delay) {
+    old @feeds.ready(feed) is some(measured)
+      and last orders.send(_, _, belt_delay, _) returned _
+      and delay + machine.launch_ticks(measured) == belt_delay + lead_time(:load)
   }
 
   length = @feeds.ready(feed) else return
