@@ -1,5 +1,6 @@
 import ./ledger { Ledger }
 import ./machine { Length, mm, pitch }
+import ./parcel { Problem }
 import ./plant { Conditions, Errors, Hardship, MissPercent, Period, Plant, advance_under }
 import ./wave { Parcel }
 
@@ -67,6 +68,20 @@ test "a parcel is delivered, and one that finds the chute full goes round twice 
 
   expect ledger.accounts.map(account => (account.fate, account.repeat_laps))
     == [(:delivered(2), 0), (:rejected(:chute_full), 2)]
+}
+
+test "a chute that was full on one lap isn't blamed for the next" {
+  var driver = Driver.new(layout, 2500, 2), ledger = Ledger.new(1)
+  position = layout.reject_transmitter()
+  driver.ring.reserve(position, false)
+  status = Status { identity: :bound_for(0), is_centered: true, found_chute_full: true }
+  driver.ring.set_status(position, status)
+  for _ in 0..2 {
+    with Journal = edit ledger { driver.count_lap() }
+  }
+
+  expect ledger.repeat_laps[Int(Problem.chute_full)] == 1
+  expect ledger.repeat_laps[Int(Problem.not_timed)] == 1
 }
 
 // The one feed's transmitter is 15 positions before that of chute 4, and 25 before the reject's.

@@ -185,6 +185,57 @@ test "the loop never slips by more than the data sheet's 1%, even at a crawl" {
   expect (plant.distance - told).abs() <= told / 100
 }
 
+test "a parcel can be 10 mm off center at a customer chute, and no more" {
+  across = each(-11, -10, 10, 11)
+  var plant = started([short])
+  plant.board(0, false)
+  plant.recenter(0)
+  plant.run_to(0, 11)
+  plant.receive(11, Order { carrier: 0, delay: 1, motion: :nudge(across * mm) })
+  for _ in 0..5 { plant.advance() }
+  plant.receive(11, Order { carrier: 0, delay: 145, motion: :discharge(:left) })
+  plant.run_to(0, 17)
+  expect plant.breach == if across.abs() <= 10 { none } else { :off_center }
+}
+
+test "a long parcel is torn if its carriers fire to opposite sides" {
+  var plant = started([long])
+  plant.board(0, true)
+  plant.run_to(0, 11)
+  plant.receive(11, Order { carrier: 0, delay: 185, motion: :discharge(:left) })
+  plant.receive(11, Order { carrier: 1, delay: 185, motion: :discharge(:right) })
+  plant.run_to(0, 17)
+  expect plant.breach == :torn
+}
+
+test "a carrier is busy until its belt has stopped" {
+  wait = each(40, 41)
+  var plant = started([])
+  plant.speed = 0
+  plant.distance = 2 * pitch
+  plant.receive(2, Order { carrier: 0, delay: 1, motion: :load })
+  for _ in 0..wait { plant.advance() }
+  plant.receive(2, Order { carrier: 0, delay: 1, motion: :load })
+  expect plant.breach == if wait == 40 { :carrier_busy } else { none }
+}
+
+test "a parcel only gets on during the 40 ticks that its carrier's belt runs" {
+  (delay, is_running) = each((170, false), (171, true), (210, true), (211, false))
+  var plant = started([short])
+  plant.run_to(0, 2)
+  plant.receive(2, Order { carrier: 0, delay, motion: :load })
+  plant.launch_after(0, 210 - machine.launch_ticks(short.length))
+  plant.run_to(0, 7)
+  expect plant.breach == if is_running { none } else { :misplaced }
+}
+
+test "the first breach is the one that's reported" {
+  var plant = started([])
+  plant.launch_after(0, 1)
+  plant.receive(1, Order { carrier: 0, delay: 1, motion: :load })
+  expect plant.breach == :no_parcel_at_gate
+}
+
 // The rest show that the plant is as hard on the driver as it's meant to be. If it went easy, the
 // driver's tests would all still pass.
 
@@ -332,6 +383,13 @@ test "a parcel that's off center falls early or late, by the time that its belt 
   ordered_at = plant.now
   while not plant.is_finished() { plant.advance() }
   expect plant.now - ordered_at == 150 + ticks
+}
+
+test "a packer takes the whole of the packing time over each parcel" {
+  (now, packed) = each((99, 0), (100, 1), (199, 1), (200, 2), (1000, 3))
+  var chute = Chute { level: 3, next_packed_at: 100 }
+  chute.catch_up(now, 100)
+  expect chute.packed == packed and chute.level == 3 - packed
 }
 
 // The worst that the data sheet allows, for the driver's tests. Chance would almost never draw it.

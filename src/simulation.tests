@@ -65,6 +65,27 @@ test "the loop can stop with orders on their way, and start again" {
   expect done.ticks > run(small(0, 1), parcels, 100_000).ticks + 3000
 }
 
+test "a stop begins 5.12 s after it's asked for, and the carriers that pass are counted" {
+  // A long parcel ends the run halfway between two carriers, where slip can't change the count.
+  parcels = [Parcel { length: 900, chute: 0 }]
+  setup = Setup { ..small(0, 1), speed: 1000 }
+  steady = run(setup, parcels, 1)
+  expect steady.carriers_passed == steady.ticks * 5 / 700
+
+  // The ramps cancel out, so a stop of 1,000 ticks costs just that, unless it begins too late.
+  stop_at = each(0, steady.ticks - 1100, steady.ticks - 1024)
+  changes = [
+    SpeedChange { tick: stop_at, speed: 0 },
+    SpeedChange { tick: stop_at + 1000, speed: 1000 },
+  ]
+  delay = run(Setup { ..setup, changes }, parcels, 1).ticks - steady.ticks
+  if stop_at == 0 {
+    expect (delay - 1000).abs() <= 5
+  } else {
+    expect (delay > 0) == (stop_at + 1024 < steady.ticks)
+  }
+}
+
 test "at a crawl nothing can be timed, so parcels go round until the loop speeds up" {
   changes = [SpeedChange { tick: 0, speed: 300 }, SpeedChange { tick: 40_000, speed: 2000 }]
   parcels = [Parcel { length: 300, chute: 0 }, Parcel { length: 900, chute: 1, label: :double }]

@@ -25,6 +25,17 @@ test "the rate that's found meets the targets, and the next one doesn't" {
   expect if limit is :queue { next.longest_wait() > 1000 } else { next.rejected() > 0 }
 }
 
+test "each speed is tried with the rest of the setup as it was given" {
+  setup = Setup { ..small(1), max_repeat_laps: 3 }
+  parcels = [Parcel { length: 300, chute: 0, label: :damaged }]
+  findings = search(setup, parcels, Targets { max_wait: 1000, max_rejects: 0 })
+  expect findings.map(finding => finding.speed) == [1000, 1500, 2000, 2500, 3000]
+  for finding in findings {
+    best = finding.best else panic("one parcel never has to queue")
+    expect best.run == simulation.run(Setup { ..setup, speed: finding.speed }, parcels, best.rate)
+  }
+}
+
 test "the search stops at the carriers that pass in an hour, and at the lowest rate" {
   parcels = [Parcel { length: 300, chute: 0 }]
   easy = search_speed(small(1), parcels, Targets { max_wait: 1000, max_rejects: 0 })
