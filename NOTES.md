@@ -16,6 +16,7 @@
 
 ## Other rules
 - A parcel over 500 mm is long. A carrier passes every 700 mm, and the top speed is 3 m/s.
+- The loop runs up to 1% faster or slower than it's told to, and never by more, even at a crawl.
 - Parcels arrive evenly spaced, and queue without limit for the feed that's been idle the longest. A wait runs from a parcel's arrival until it's on the loop.
 - A parcel that its feed's eye missed is measured again, and never merged on a guess.
 - A feed that finds no room holds the nearest empty carriers upstream, so that the feeds before it can't starve it.

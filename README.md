@@ -58,12 +58,28 @@ src/driver.stet runs every 5 ms, and sees the machine only through src/hardware.
 ## What's proved
 These are about the driver's records and the orders that it gives, whatever its sensors say.
 - A reservation never takes a carrier from another parcel.
-- A parcel that was reserved as long has two adjacent carriers. Each order for it goes to both, with the same delay and motion, and to no other carrier.
+- A parcel is only launched once it has a reservation at its own feed, which is for two adjacent carriers if it measured over 500 mm, and otherwise for one. Each order for it goes to all of its carriers, with the same delay and motion, and to no other carrier.
 - A discharge is ordered only at the reject chute, or at the chute that the parcel is recorded as bound for. That record only comes from a scan, made while it's at the scanner's position, that found a single label naming a real chute.
-- Each discharge to a customer chute has first booked a place there. A place is refused if the parcels booked, less the last reading of those packed, would fill the chute.
+- A parcel is only discharged to a customer chute if it counts as recentered. It only does once the gauge has given a reading, and its carriers have been ordered to move it back by that much.
+- Each discharge to a customer chute has first booked a place there, and a chute's bookings are just the deliveries to it. A place is refused if the parcels booked, less the last reading of those packed, would fill the chute.
 - Each parcel that's admitted is either in one place on the ring, or has been entered in the journal as settled exactly once.
+- Each discharge settles its parcel, which then gets no more orders. No parcel is settled in any other way, and its fate names the chute that it was fired at.
+- Orders only go out from a position that has a transmitter. Nothing is ordered, launched, scanned or gauged unless the driver is sure where the loop is: by its odometer, the last tag was at most 2,900 mm ago, and the carriers are at most 100 mm past their positions.
 
-## What's checked on every run, and tested
-That those records and orders match the physical parcels isn't proved. The simulated machine knows where everything really is, and stops the program if a parcel misses its carriers or its chute, shares a carrier, is torn between two, or enters a customer chute that's wrong or full, or if an order is sent out of range. At the end, each parcel's fate and laps in the driver's accounts have to match what happened to it.
+The timing margin also needs the machine to behave. It assumes that the loop slips by at most 1%, that a tag which is read is the right one, and that one is read at least every 40 laps.
+- The loop is always driven as it was planned, and a new speed never alters what's been planned.
+- Each update keeps the odometer within 7.65 mm of the truth, plus 1% of the distance since the last tag.
+- With the odometer that close, each load and discharge is timed for a moment when the middle of the parcel's carriers is within 77 mm of the feed or the chute. The longest parcel has 100 mm to spare at each end of its carriers.
 
-The tests put generated waves, speed changes, stops and up to 90% missed readings through those checks, and show that the checks catch a bad driver. Measuring, timing, recentering, that every parcel leaves the loop in the end, the reports and the sweep's search are only tested.
+Those three are proved separately, each for one tick or one order. That they add up over a whole run, that the ring turns in step with the odometer, and that a parcel falls within its chute's mouth are only tested.
+
+It's also proved that the options for the machine, the missed readings, the repeat laps and the sweep's targets are copied faithfully into the simulation's settings. That those settings then take effect is only tested.
+
+## What's checked on every run
+That the driver's records and orders match the physical parcels isn't proved. The simulated machine knows where everything really is, and stops the program if a parcel misses its carriers or its chute, shares a carrier, is torn between two, or enters a customer chute that's wrong or full, or if an order is sent out of range. At the end, each parcel's fate and laps in the driver's accounts have to match what happened to it. It's proved that a run gives no result if either check finds a fault.
+
+## What's only tested
+- **The driver against those checks,** with generated waves, speed changes, stops and up to 90% missed readings. Other tests force the worst slip, the longest blind run and the longest parcels together. Parcels then board over 70 mm off, and still land in their chutes.
+- **The simulated machine.** Its checks catch a bad driver, at the stated tolerances. Its loop slips over the whole range, each sensor misses its share of readings, and parcels board off center.
+- **The command.** Each option has its effect on a run or a sweep, and a description in the help.
+- Measuring, that a nudge really centers a parcel, that every parcel leaves the loop in the end, the reports and the sweep's search.
