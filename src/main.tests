@@ -102,6 +102,15 @@ test "a sweep has a row for each speed, and a verdict" with scenarios {
   })
 }
 
+test "a sweep warns if a chute could hold the wave, but its packer can't keep up" with scenarios {
+  // The packer clears 60 parcels an hour, and the sweep finds thousands.
+  with_tool(() => {
+    wave = "--feeds 2 --chutes 1 --parcels 200 --long 0 --missed 0"
+    output = run_command("sweep {wave} --chute-size 200 --pack-time 60s --max-wait 3s").stdout
+    expect output.contains("This wave is short")
+  })
+}
+
 test "an option that's out of range is refused, by name" with scenarios {
   (arguments, complaint) = each(
     ("--speed 3.001", "--speed"),
