@@ -17,6 +17,8 @@ Build it with `stet build -o tmp/sorter`. `tmp/sorter --help` lists the options 
 
     The loop can take 9,200 parcels an hour, at 3.0 m/s.
 
+A short wave can pile up in the queue, on the loop or in the chutes, at a rate that couldn't be kept up. The sweep warns of that if the feeds, the carriers or the busiest packer needed over 5% more time than the wave took to arrive. To find the rate that lasts, give it more parcels.
+
 ## What happens to the parcels?
 `run` tries one speed and rate. This one stops the loop for a minute.
 

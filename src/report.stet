@@ -70,9 +70,9 @@ pub fn capacity(findings: [Finding]) -> Text {
   }
 
   verdict = if sweep.recommend(findings) is some((speed, trial)) {
-    caution = "\nThis wave is short enough to queue, so a longer one may need a lower rate."
+    caution = "\nThis wave is short enough to pile up, so a longer one may need a lower rate."
     "The loop can take {trial.rate.with_commas()} parcels an hour, at {speed_text(speed)}."
-      + if trial.is_flattered() { caution } else { "" }
+      + if trial.is_flattered { caution } else { "" }
   } else {
     "No rate that was tried meets the targets."
   }

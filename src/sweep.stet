@@ -20,7 +20,7 @@ pub table Limit | text: Str {
   carriers      | "number of carriers"
 }
 
-pub data Trial { rate: Rate, run: Run }
+pub data Trial { rate: Rate, run: Run, is_flattered: Bool }
 
 pub data Finding {
   speed: CruisingSpeed,
@@ -47,7 +47,7 @@ fn search_speed(setup: Setup, parcels: [Parcel], targets: Targets) -> Finding {
       finding.limit = limit
       missed = middle
     } else {
-      finding.best = Trial { rate, run }
+      finding.best = Trial { rate, run, is_flattered: is_flattered(setup, run, rate) }
       met = middle
     }
   }
@@ -69,8 +69,21 @@ pub fn recommend(findings: [Finding]) -> (CruisingSpeed, Trial)? {
     .min_by(((speed, trial)) => (-trial.rate, speed))
 }
 
-// A queue can soak up a short wave at a rate that the loop couldn't keep up. That flatters the rate
-// by about the longest wait over the wave's length, and this says whether that's more than 5%.
-pub fn Trial.is_flattered(self) -> Bool {
-  20 * @run.longest_wait() > wave.arrival(@run.outcomes.size, @rate)
+// A short wave can pile up in the queue, on the loop or in the chutes, at a rate that the sorter
+// couldn't keep up. This says whether the feeds, the carriers or the busiest packer needed over 5%
+// more time for the wave than it took to arrive.
+fn is_flattered(setup: Setup, run: Run, rate: Rate) -> Bool {
+  arriving = wave.arrival(run.outcomes.size, rate)
+  allowed = arriving + arriving / 20
+  carrying = run.carriers_loaded * machine.pitch / machine.travel_per_tick(setup.speed)
+
+  var deliveries = List.filled(setup.conditions.layout.chutes, 0)
+  for outcome in run.outcomes {
+    if outcome.fate is :delivered(chute) { deliveries[chute] += 1 }
+  }
+
+  // This divides, since a long enough --pack-time would overflow a product.
+  is_packer_behind =
+    deliveries.any(count => count > 0 and setup.conditions.pack_ticks > allowed / count)
+  arriving + run.longest_wait() > allowed or carrying > allowed or is_packer_behind
 }

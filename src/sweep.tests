@@ -1,4 +1,5 @@
 import ./machine { Layout }
+import ./parcel
 import ./plant { Conditions }
 import ./simulation { Outcome }
 import ./wave { Mix }
@@ -59,7 +60,8 @@ test "a target can be met exactly, and a bad label doesn't count against it" {
 }
 
 fn found(speed: CruisingSpeed, rate: Rate?) -> Finding {
-  Finding { speed, best: rate.map(each => Trial { rate: each, run: run_of([]) }), limit: :queue }
+  best = rate.map(each => Trial { rate: each, run: run_of([]), is_flattered: false })
+  Finding { speed, best, limit: :queue }
 }
 
 test "of the speeds that take the most, the slowest is recommended" {
@@ -71,5 +73,21 @@ test "of the speeds that take the most, the slowest is recommended" {
 test "a rate is flattered if a wait is more than a twentieth of the wave" {
   wait = each(10, 11)
   run = run_of([Outcome { fate: :delivered(0), repeat_laps: 0, wait }])
-  expect Trial { rate: 3600, run }.is_flattered() == (wait == 11)
+  expect is_flattered(small(1), run, 3600) == (wait == 11)
+}
+
+test "a rate is flattered if the carriers need a twentieth more time than the wave took" {
+  // The wave takes 200 ticks, and a carrier passes in 70.
+  carriers_loaded = each(3, 4)
+  outcome = Outcome { fate: :rejected(:no_read), repeat_laps: carriers_loaded - 1, wait: 0 }
+  run = Run { ..run_of([outcome]), carriers_loaded }
+  expect is_flattered(small(1), run, 3600) == (carriers_loaded == 4)
+}
+
+test "a rate is flattered if the busiest packer needs a twentieth more time than the wave took" {
+  // The wave takes 800 ticks, and chute 1 gets two parcels.
+  pack_ticks: Size = each(420, 421, 1 << 56)
+  fates: List<parcel.Fate> = [:delivered(1), :delivered(0), :delivered(1), :rejected(:chute_full)]
+  run = run_of(fates.map(fate => Outcome { fate, repeat_laps: 0, wait: 0 }))
+  expect is_flattered(small(pack_ticks), run, 3600) == (pack_ticks > 420)
 }
