@@ -114,6 +114,23 @@ test "a long parcel at the last feed isn't starved by the short ones before it" 
   }
 }
 
+// Offers all these parcels at once, to a loop with one chute that never fills. Returns the most
+// carriers that passed between a parcel getting on and the one before it doing so.
+fn worst_overtaking(feeds: machine.FeedCount, parcels: [Parcel]) -> Int {
+  layout = Layout { feeds, chutes: 1, carriers: machine.fewest_carriers(feeds, 1) }
+  conditions = Conditions { layout, missed: 0, seed: 1, pack_ticks: 1 }
+  done = run(Setup { conditions, speed: 3000, max_repeat_laps: 0 }, parcels, Int.max_value())
+  waits = done.outcomes.map(each => each.wait)
+  ticks = List.filled_by(waits.size - 1, index => waits[index] - waits[index + 1]).max() else 0
+  ticks * machine.travel_per_tick(3000) / machine.pitch
+}
+
+test "a long parcel at one of 32 feeds doesn't wait for the whole backlog" {
+  // A lap is 173 carriers, and the wave fills 1,500.
+  parcels = wave.generate(1000, Mix { long: 50, bad_labels: 0 }, 1, 1)
+  expect worst_overtaking(32, parcels) < 500
+}
+
 type Chute = Int where 0 <= it <= 5  // Chute 5 doesn't exist.
 type Offered = List<(Length, Chute, Label)> where it.size <= 30
 type Ticks = Int where 0 <= it <= 3000
