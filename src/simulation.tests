@@ -1,3 +1,4 @@
+import random
 import ./machine { Layout, Length }
 import ./parcel { Problem }
 import ./plant { MissPercent }
@@ -129,6 +130,26 @@ test "a long parcel at one of 32 feeds doesn't wait for the whole backlog" {
   // A lap is 173 carriers, and the wave fills 1,500.
   parcels = wave.generate(1000, Mix { long: 50, bad_labels: 0 }, 1, 1)
   expect worst_overtaking(32, parcels) < 500
+}
+
+type Share = Int where 0 <= it <= 100
+
+test "however many feeds there are, a parcel waits its turn and not for the backlog" (
+  feeds: machine.FeedCount,
+  long: Share,
+  seed: Int,
+) {
+  set_time_limit(120s)
+  var rng = random.new(seed)
+  parcels = List.filled_by(25 * feeds, _ => Parcel {
+    length: if rng.below(100) < long { 900 } else { 300 },
+    chute: 0,
+  })
+
+  // Each feed may have a turn first, which takes two carriers and can strand a third. Carriers may
+  // also have to come all the way past the feeds, for the feed's last parcel and then for this one.
+  way_past_feeds = machine.feed_transmitter(feeds)
+  expect worst_overtaking(feeds, parcels) <= 3 * feeds + 2 * way_past_feeds
 }
 
 type Chute = Int where 0 <= it <= 5  // Chute 5 doesn't exist.
