@@ -19,7 +19,7 @@
 - The loop runs up to 1% faster or slower than it's told to, and never by more, even at a crawl.
 - Parcels arrive evenly spaced, and queue without limit for the feed that's been idle the longest. A wait runs from a parcel's arrival until it's on the loop.
 - A parcel that its feed's eye missed is measured again, and never merged on a guess.
-- A feed that finds no room holds the nearest empty carriers upstream, so that the feeds before it can't starve it.
+- A feed that finds no room holds the nearest empty carriers upstream, and the feed that's waited longest picks first, so that other feeds can't starve it. A long parcel still has to wait until two adjacent carriers come round empty.
 - `--missed` applies to the tag reader, the feeds' eyes, the scanner, the gauge and the chutes' counters, each independently. It doesn't apply to the switch at a feed's gate.
 - After four pitches with no tag, the driver gives no orders until it sees one.
 - A parcel goes round again if its chute is full, its label wasn't read, it wasn't recentered or its discharge couldn't be timed. It's rejected once it has had `--repeat-laps` more laps, for its latest reason. If the reject can't be timed either, it goes round yet again.

@@ -9,9 +9,9 @@ Build it with `stet build -o tmp/sorter`. `tmp/sorter --help` lists the options 
 
     $ tmp/sorter sweep --pack-time 15s
       Speed  Parcels an hour  Repeat laps  Rejected  Carriers in use  Limited by
-    1.0 m/s            4,300          608     1.00%           98.17%  queue at the feeds
-    1.5 m/s            6,500          588     1.00%           98.82%  queue at the feeds
-    2.0 m/s            8,600          687     1.05%           98.46%  queue at the feeds
+    1.0 m/s            4,300          613     1.00%           98.28%  queue at the feeds
+    1.5 m/s            6,500          591     1.00%           98.85%  queue at the feeds
+    2.0 m/s            8,600          686     1.06%           98.37%  queue at the feeds
     2.5 m/s            9,100          948     1.39%           84.75%  rejects
     3.0 m/s            9,200        1,138     1.50%           72.21%  rejects
 

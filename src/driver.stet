@@ -201,6 +201,7 @@ fn Driver.step(edit self) {
   // If the driver isn't sure where the carriers are, it leaves them all alone.
   if @odometer.overshoot() is some(overshoot) {
     for feed in 0..@layout.feeds { @merge(feed, overshoot) }
+    @holds.serve_line(@ring)
     @scan()
     @recenter()
     for chute in 0..@layout.chutes by 2 {
@@ -243,11 +244,12 @@ fn Driver.merge(edit self, feed: Size, overshoot: Int) {
   transmitter = machine.feed_transmitter(feed)
   is_long = length > machine.max_single_length
   if not (@ring.has_room(transmitter, is_long) and @holds.allow(@ring, transmitter, is_long)) {
-    return @holds.place(@ring, feed, is_long)
+    return @holds.join_line(feed, is_long)
   }
 
   meeting = orders.ticks_to_station(@plan, overshoot, is_long) else return
 
+  @holds.leave_line(feed)
   @ring.reserve(transmitter, is_long)
   orders.send(@ring, transmitter, meeting - machine.load_ticks / 2, :load)
   @feeds.launch(feed, meeting - machine.launch_ticks(length))

@@ -5,8 +5,10 @@ import ./machine { Layout }
 import ./ring { Ring, behind }
 
 data Hold { lead: Size, is_long: Bool }
+data Request { feed: Size, is_long: Bool }
 
 pub type Holds {
+  line: List<Request> = [],  // the feeds that found no room, with the longest waiting first
   by_feed: List<Hold?>,
   is_held: List<Bool>,  // by carrier
 }
@@ -21,8 +23,20 @@ pub fn Holds.allow(self, ring: Ring, position: Size, is_long: Bool) -> Bool {
   not @is_held[lead] and not (is_long and @is_held[behind(lead, @is_held.size)])
 }
 
+// A feed keeps its place in the line until its parcel is launched.
+pub fn Holds.join_line(edit self, feed: Size, is_long: Bool) {
+  @line.push_unique(Request { feed, is_long })
+}
+
+pub fn Holds.leave_line(edit self, feed: Size) { @line.retain(request => request.feed != feed) }
+
+// The longest waiting feed picks first. In any fixed order, a few feeds could take every free pair.
+pub fn Holds.serve_line(edit self, ring: Ring) {
+  for request in copy @line { @place(ring, request.feed, request.is_long) }
+}
+
 // Holds the nearest free carriers that are coming to this feed, unless it has some already.
-pub fn Holds.place(edit self, ring: Ring, feed: Size, is_long: Bool) {
+fn Holds.place(edit self, ring: Ring, feed: Size, is_long: Bool) {
   if @by_feed[feed] is not none { return }
   for position in reverse 1..machine.feed_transmitter(feed) {
     if ring.has_room(position, is_long) and @allow(ring, position, is_long) {

@@ -12,3 +12,16 @@ test "a hold is on the nearest free pair, and lasts until that reaches its feed"
     expect holds.allow(ring, position, true) == (position == 7)
   }
 }
+
+test "the only free pair goes to the feed that's waited longest, unless that one has left" {
+  (first, second) = each((0, 1), (1, 0))
+  has_left = each(false, true)
+  var ring = Ring.new(30), holds = Holds.new(Layout { feeds: 2, chutes: 2, carriers: 30 })
+  for position in 2..=7 { ring.reserve(position, false) }
+  for feed in [first, second, first] { holds.join_line(feed, true) }
+  if has_left { holds.leave_line(first) }
+
+  holds.serve_line(ring)
+  expect [0, 1].filter(feed => holds.by_feed[feed] is not none)
+    == [if has_left { second } else { first }]
+}
