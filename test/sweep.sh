@@ -19,3 +19,7 @@ expect_rate 12500 13200
 
 # Forty packers who take 15 s each can clear 9,600 parcels an hour, and 1.5% may be rejected.
 expect_rate 8800 9800 --pack-time 15s
+
+# Here about 0.5% are rejected at any rate, so low rates miss the target by chance. A run at 3 m/s
+# meets it at 9,800. A parcel takes 1.15 carriers for 1.31 laps, which allows 10,240.
+expect_rate 9800 10400 --missed 14
