@@ -1,6 +1,6 @@
 import ./machine { Layout }
 import ./parcel
-import ./plant { Conditions }
+import ./plant { Conditions, MissPercent }
 import ./simulation { Outcome }
 import ./wave { Mix }
 
@@ -24,6 +24,33 @@ test "the rate that's found meets the targets, and the next one doesn't" {
 
   next = simulation.run(small(pack_ticks), parcels, best.rate + 100)
   expect if limit is :queue { next.longest_wait() > 1000 } else { next.rejected() > 0 }
+}
+
+type Ticks = Int where 0 <= it <= 4000
+type Missed = MissPercent where it <= 30
+type Share = Percent where it <= 30
+
+test "the rate that's found is the highest that meets the targets, whatever chance does" (
+  missed: Missed,
+  pack_ticks: Ticks,
+  max_wait: Ticks,
+  max_rejects: Share,
+  seed: Int,
+) {
+  set_time_limit(120s)
+  conditions = Conditions { ..small(pack_ticks).conditions, missed, seed }
+  setup = Setup { conditions, speed: 1000, max_repeat_laps: 1 }
+  parcels = wave.generate(10, Mix { long: 30, bad_labels: 10 }, 3, seed)
+  targets = Targets { max_wait, max_rejects }
+  finding = search_speed(setup, parcels, targets)
+
+  // At this speed, 5,142 carriers pass in an hour.
+  found_rate = finding.best?.rate else 0
+  for rate in max(found_rate, 100)..=5100 by 100 {
+    limit = missed_target(simulation.run(setup, parcels, rate), parcels, 2, targets)
+    expect (limit is none) == (rate == found_rate)
+    if rate == found_rate + 100 { expect limit == finding.limit }
+  }
 }
 
 test "each speed is tried with the rest of the setup as it was given" {
