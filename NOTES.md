@@ -27,5 +27,5 @@
 - A chute counts as full if it would be once the parcels on their way have landed. A missed reading of its counter can make it look full when it isn't. The reject chute never fills.
 - A `--change` starts about 5 seconds after it's asked for, and ramps at 0.4 m/s each second. Below about 0.5 m/s, merges and discharges can't be timed, so the first and last speeds have to be at least that. "loop position unsure" covers those discharges too.
 - "Carriers in use" is the share of carriers that leave the last feed loaded, over the whole run.
-- A sweep tries 1 to 3 m/s in steps of 0.5, and bisects the rate in steps of 100 an hour, with one seed. Chance can let a higher rate pass than the one that it finds. Of speeds that tie, it recommends the slowest.
+- A sweep tries 1 to 3 m/s in steps of 0.5, and each rate in steps of 100 an hour, from the top down, with one seed. Near a target, a lower rate than the one that it finds can miss it by chance. Of speeds that tie, it recommends the slowest.
 - With `--manifest`, the options that make up parcels are ignored, and so are the file's other columns.

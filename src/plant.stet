@@ -84,6 +84,10 @@ pub type Plant {
   // The chutes
   chutes: List<Chute>,
   landed: Size = 0,
+
+  // How well it's going, so far
+  pub readonly longest_wait: Int = 0,
+  pub readonly avoidable_rejects: Size = 0,
 }
 
 pub fn Plant.new(conditions: Conditions, take parcels: List<Parcel>, rate: Rate) -> Plant {

@@ -55,6 +55,26 @@ pub fn run(setup: Setup, parcels: [Parcel], rate: Rate) -> Run {
     last reconcile returned checked and checked == result.outcomes
   }
 
+  run_unless(setup, parcels, rate, _ => false) else panic("the run is never given up")
+}
+
+// Like `run`, but returns none as soon as the sorter is seen to be doing too badly.
+pub fn run_unless(
+  setup: Setup,
+  parcels: [Parcel],
+  rate: Rate,
+  gives_up: fn(Plant) -> Bool,
+) -> Run? {
+  claim if result is some(done) {
+    done.outcomes.size == parcels.size
+      and last reconcile returned checked
+      and checked == done.outcomes
+  }
+
+  claim if succeeds {
+    every Plant.advance(judge) returned _ { judge.breach is none }
+  }
+
   var plant = Plant.new(setup.conditions, parcels, rate)
   var driver = Driver.new(setup.conditions.layout, setup.speed, setup.max_repeat_laps)
   var ledger = Ledger.new(parcels.size)
@@ -68,6 +88,7 @@ pub fn run(setup: Setup, parcels: [Parcel], rate: Rate) -> Run {
     with Hardware = edit plant, Journal = edit ledger { driver.tick() }
     plant.advance()
     if plant.breach is some(breach) { panic("at tick {plant.now}, {breach.text}") }
+    if gives_up(plant) { return none }
   }
 
   outcomes = reconcile(ledger.accounts, plant.trips, rate)

@@ -33,33 +33,46 @@ pub fn search(setup: Setup, parcels: [Parcel], targets: Targets) -> List<Finding
   parallel.map(speeds, speed => search_speed(Setup { ..setup, speed }, parcels, targets))
 }
 
-// A bisection. The rate that it finds was tried and met the targets, and the next one up didn't, or
-// is more than the carriers that pass in an hour.
+// A rate can miss a target by chance where a higher one meets it, so this can't bisect. It tries
+// each rate from the top down, and gives up on a run as soon as it has missed a target.
 fn search_speed(setup: Setup, parcels: [Parcel], targets: Targets) -> Finding {
-  carriers_an_hour = setup.speed * machine.mm * 3600 / machine.pitch
-  var finding = Finding { speed: setup.speed, best: none, limit: :carriers }
-  var met = 0, missed = carriers_an_hour / rate_step + 1
-  while met + 1 < missed {
-    middle = (met + missed) / 2
-    rate = middle * rate_step
-    run = simulation.run(setup, parcels, rate)
-    if missed_target(run, parcels, setup.conditions.layout.chutes, targets) is some(limit) {
-      finding.limit = limit
-      missed = middle
-    } else {
-      finding.best = Trial { rate, run, is_flattered: is_flattered(setup, run, rate) }
-      met = middle
-    }
+  top = setup.speed * machine.mm * 3600 / machine.pitch / rate_step
+  best = best_trial(setup, parcels, targets, top)
+
+  // The next rate up is run to its end, since it may miss both targets.
+  next_rate = (best?.rate else 0) + rate_step
+  limit: Limit = if next_rate > top * rate_step {
+    :carriers
+  } else {
+    run = simulation.run(setup, parcels, next_rate)
+    missed_target(run, parcels, setup.conditions.layout.chutes, targets)
+      else panic("a run is only given up once it has missed a target")
   }
 
-  finding
+  Finding { speed: setup.speed, best, limit }
+}
+
+fn best_trial(setup: Setup, parcels: [Parcel], targets: Targets, top: Int) -> Trial? {
+  for steps in reverse 1..=top {
+    rate = steps * rate_step
+    run = simulation.run_unless(setup, parcels, rate, plant => {
+      targets.missed_by(plant.avoidable_rejects, parcels.size, plant.longest_wait) is not none
+    }) else continue
+
+    return Trial { rate, run, is_flattered: is_flattered(setup, run, rate) }
+  }
+
+  none
+}
+
+fn Targets.missed_by(self, avoidable_rejects: Int, parcels: Size, longest_wait: Int) -> Limit? {
+  if avoidable_rejects * 100_00 > @max_rejects.units * parcels { return :rejects }
+  if longest_wait > @max_wait { :queue } else { none }
 }
 
 fn missed_target(run: Run, parcels: [Parcel], chutes: Int, targets: Targets) -> Limit? {
-  hopeless = parcels.count(parcel => parcel.label is not :clear or parcel.chute >= chutes)
-  avoidable = run.rejected() - hopeless
-  if avoidable * 100_00 > targets.max_rejects.units * parcels.size { return :rejects }
-  if run.longest_wait() > targets.max_wait { :queue } else { none }
+  hopeless = parcels.count(parcel => not parcel.is_deliverable(chutes))
+  targets.missed_by(run.rejected() - hopeless, parcels.size, run.longest_wait())
 }
 
 // The speed that takes the highest rate, and the slowest one if there's a tie.

@@ -7,6 +7,9 @@ pub type Label = clear | damaged | double
 
 pub data Parcel { length: Length, chute: Size, label: Label = :clear }
 
+// Whether any sorter with this many chutes could deliver it.
+pub fn Parcel.is_deliverable(self, chutes: Int) -> Bool { @label is :clear and @chute < chutes }
+
 // Parcels an hour.
 pub type Rate = Int where it >= 1
 

@@ -119,6 +119,7 @@ fn Plant.merge(edit self, feed: Size, serial: Size) {
   })
 
   @trips[serial].merged_at = @now
+  @longest_wait = max(@longest_wait, @now - wave.arrival(@trips[serial].parcel, @rate))
 }
 
 fn Plant.seen_from_gantry(edit self) -> Rider? {

@@ -35,6 +35,8 @@ fn Plant.drop(edit self, carrier: Size, side: Side) {
     if parcel.label is not :clear or parcel.chute != chute { return @trip(:missorted) }
     if rider.across.abs() > max_off_center { return @trip(:off_center) }
     @fill_chute(chute)
+  } else if parcel.is_deliverable(@conditions.layout.chutes) {
+    @avoidable_rejects += 1
   }
 
   edit trip = @trips[rider.serial]
