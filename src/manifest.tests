@@ -9,3 +9,9 @@ test "a parcel that the machine can't take is refused, with its line" {
   row = each("99,1,", "1201,1,", "300,0,", "300,x,", "300,1,torn")
   expect parse("length_mm,chute,label\n300,1,\n{row}\n") fails csv.RecordError { line: 3, .. }
 }
+
+test "a label isn't lost because its heading has a capital or a space" {
+  heading = each("Label", " label", "label ")
+  expect parse("length_mm,chute,{heading}\n300,1,damaged\n")
+    == [Parcel { length: 300, chute: 0, label: :damaged }]
+}
