@@ -15,3 +15,34 @@ test "a label isn't lost because its heading has a capital or a space" {
   expect parse("length_mm,chute,{heading}\n300,1,damaged\n")
     == [Parcel { length: 300, chute: 0, label: :damaged }]
 }
+
+data Typing { capitals: [Bool; 9], before: Padding, after: Padding }
+
+table Padding | text: Str {
+  nothing     | ""
+  space       | " "
+  tab         | "\t"
+}
+
+fn Typing.of(self, word: Str) -> Text {
+  var typed = ""
+  for index in 0..word.size {
+    letter = word[index..index + 1]
+    typed.add(if @capitals[index] { letter.upper_ascii() } else { letter })
+  }
+
+  "{@before.text}{typed}{@after.text}"
+}
+
+test "a manifest gives the same parcels however its words are capitalized or spaced" (
+  headings: [Typing; 3],
+  rows: List<(Length, ChuteNumber, Label, Typing)>,
+) {
+  var text = "{headings[0].of("length_mm")},{headings[1].of("chute")},{headings[2].of("label")}\n"
+  for (length, chute, label, typing) in rows {
+    text.add("{length},{chute},{typing.of(label.name)}\n")
+  }
+
+  expect parse(text)
+    == rows.map(((length, chute, label, _)) => Parcel { length, chute: chute - 1, label })
+}
