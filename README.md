@@ -41,7 +41,7 @@ A short wave can pile up in the queue, on the loop or in the chutes, at a rate t
     Carriers in use          72.38%
     Longest wait            0:01:02
 
-Both commands make up 20,000 parcels, unless you give them your own, in order of arrival. A length is from 100 to 1,200 mm, and chutes are numbered from 1. The label is optional, and is `clear`, `damaged` or `double`.
+Both commands make up 20,000 parcels, unless you give them your own, in order of arrival. A length is from 100 to 1,200 mm, and chutes are numbered from 1. The label is optional, and is `clear`, `damaged` or `double`. Capitals don't matter, and nor do spaces around a cell.
 
     $ printf 'length_mm,chute,label\n300,1,\n1100,4,\n450,2,damaged\n' > tmp/wave.csv
     $ tmp/sorter run --manifest tmp/wave.csv --ledger

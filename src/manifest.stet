@@ -9,8 +9,10 @@ data Row { length_mm: Length, chute: ChuteNumber, label: Label? }
 
 Row is csv.Csv
 
+// Capitals and spaces don't count, or a column headed "Label" would be ignored as an unknown one.
 pub fn parse(text: Str) -> List<Parcel> {
-  rows = csv.decode<Row>(text, ',', csv.RecordOptions { allow_missing: ["label"] })
+  options = csv.RecordOptions { allow_missing: ["label"], trim_cells: true }
+  rows = csv.decode<Row>(text.lower_ascii(), ',', options)
   rows.map(row => Parcel {
     length: row.length_mm,
     chute: row.chute - 1,

@@ -46,3 +46,8 @@ test "a manifest gives the same parcels however its words are capitalized or spa
   expect parse(text)
     == rows.map(((length, chute, label, _)) => Parcel { length, chute: chute - 1, label })
 }
+
+test "two columns that could both be the label are refused" {
+  heading = each("label", "Label", " label")
+  expect parse("length_mm,chute,label,{heading}\n300,1,clear,damaged\n") fails _
+}
