@@ -50,6 +50,14 @@ test "a stop makes the run longer, whatever order the changes are given in" with
   })
 }
 
+test "the later of two changes wins, even if they're in the same tick" with scenarios {
+  with_tool(() => {
+    command = "run {small} --parcels 20"
+    expect run_command("{command} --change 1004ms=1 --change 1001ms=3")
+      == run_command("{command} --change 1004ms=1")
+  })
+}
+
 test "a manifest takes the place of the made-up parcels" with scenarios {
   with_tool(() => {
     output = run_command("run {small} --missed 0 --manifest wave.csv").stdout
