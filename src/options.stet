@@ -95,8 +95,8 @@ pub fn Options.setup(self, run: RunOptions = RunOptions {}) -> Setup {
   }
 
   changes = run.change
+    .sorted_by(((time, _)) => time)
     .map(((time, speed)) => SpeedChange { tick: ticks(time), speed: speed.units })
-    .sorted_by(change => change.tick)
   if changes.last() is some(last) and last.speed < simulation.min_cruising_speed {
     fail Invalid { message: "the last --change has to be to at least 0.5, so that the run can end" }
   }
