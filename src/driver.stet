@@ -79,7 +79,14 @@ pub fn Driver.new(layout: Layout, speed: Speed, max_repeat_laps: Size) -> Driver
   }
 }
 
-pub fn Driver.request_speed(edit self, speed: Speed) { @plan.request_speed(speed) }
+pub fn Driver.request_speed(edit self, speed: Speed) {
+  // The orders that are on their way stay right.
+  claim every ticks in 0..motion.horizon { @plan.covered(ticks) == (old @plan).covered(ticks) }
+  claim @ring == old @ring and @chutes == old @chutes and @odometer == old @odometer
+  claim @last_travel == old @last_travel
+
+  @plan.request_speed(speed)
+}
 
 pub fn Driver.tick(edit self) {
   // Every order goes to all of a parcel's carriers at once.
