@@ -72,6 +72,20 @@ test "the search stops at the carriers that pass in an hour, and at the lowest r
   expect impossible.best is none and impossible.limit == :queue
 }
 
+test "a run is given up one tick past the longest wait that's allowed, and no sooner" {
+  parcels = [Parcel { length: 300, chute: 0 }]
+  wait = simulation.run(small(1), parcels, 100).longest_wait()
+  max_wait = each(wait - 1, wait)
+  finding = search_speed(small(1), parcels, Targets { max_wait, max_rejects: 0 })
+  expect (finding.best is none) == (max_wait < wait)
+}
+
+test "the lowest rate is found if it's the only one that a packer can keep up with" {
+  parcels = List.filled(8, Parcel { length: 300, chute: 0 })
+  finding = search_speed(small(7000), parcels, Targets { max_wait: 1000, max_rejects: 0 })
+  expect finding.best?.rate == 100 and finding.limit == :rejects
+}
+
 fn run_of(outcomes: [Outcome]) -> Run {
   Run { outcomes, repeat_laps: [], ticks: 1, carriers_passed: 1, carriers_loaded: 1 }
 }
