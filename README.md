@@ -84,4 +84,5 @@ That the driver's records and orders match the physical parcels isn't proved. Th
 - **The driver against those checks,** with generated waves, speed changes, stops and up to 90% missed readings. Other tests force the worst slip, the longest blind run and the longest parcels together. Parcels then board over 70 mm off, and still land in their chutes.
 - **The simulated machine.** Its checks catch a bad driver, at the stated tolerances. Its loop slips over the whole range, each sensor misses its share of readings, and parcels board off center.
 - **The command.** Each option has its effect on a run or a sweep, and a description in the help.
-- Measuring, that a nudge really centers a parcel, that every parcel leaves the loop in the end, the reports and the sweep's search.
+- **The sweep.** No higher rate than the one that it finds meets the targets. A rate that comes with no warning holds, to within a tenth, for a wave ten times as long.
+- Measuring, that no feed is starved, that a nudge really centers a parcel, that every parcel leaves the loop in the end, reading a manifest, and the reports.
