@@ -1,5 +1,5 @@
 // These tests run the real main on a simulated computer.
-import server/scenarios { CommandResult, run_command }
+import server/scenarios { CommandResult, run_command, write_file }
 import ./machine { Layout }
 import ./plant { Conditions }
 import ./simulation { Setup, SpeedChange }
@@ -237,5 +237,65 @@ test "a sweep is given every option, in the simulation's units" with scenarios {
   expected = report.capacity(sweep.search(unusual_setup(), unusual_wave(), targets))
   with_tool(() => {
     expect run_command("sweep {unusual} --max-wait 11s --max-rejects 8").stdout == expected
+  })
+}
+
+// Chute 45 isn't on the default loop.
+const one_stray = "length_mm,chute,label\n300,1,\n300,40,\n300,45,\n300,2,\n"
+
+// Runs the command on this manifest, with no readings missed.
+fn run_on(text: Str, command: Str) -> CommandResult {
+  write_file("given.csv", text)
+  run_command("{command} --manifest given.csv --missed 0")
+}
+
+test "a sweep refuses a manifest with too many parcels for chutes that it lacks" with scenarios {
+  (text, options, count, highest) = each(
+    (one_stray, "", 1, 45),
+    (one_stray, "--max-rejects 24.99 --chutes 44", 1, 45),
+    (
+      "length_mm,chute,label\n300,57,damaged\n300,40,\n300,41,\n300,2,\n",
+      "--max-rejects 49.99",
+      2,
+      57,
+    ),
+  )
+  with_tool(() => {
+    result = run_on(text, "sweep {options}")
+    expect result.exit_code == 2 and result.stdout == ""
+    expect result.stderr.contains("no chute for {count} of the 4 parcels")
+    expect result.stderr.contains("names chutes up to {highest}")
+  })
+}
+
+test "a sweep takes a manifest with exactly --max-rejects percent of strays" with scenarios {
+  stdout = """
+      Speed  Parcels an hour  Repeat laps  Rejected  Carriers in use  Limited by
+    1.0 m/s            5,100            0    25.00%            4.44%  number of carriers
+    1.5 m/s            7,700            0    25.00%            4.40%  number of carriers
+    2.0 m/s           10,200            0    25.00%            4.40%  number of carriers
+    2.5 m/s           12,800            0    25.00%            4.35%  number of carriers
+    3.0 m/s           15,400            0    25.00%            4.35%  number of carriers
+
+    The loop can take 15,400 parcels an hour, at 3.0 m/s.
+    This wave is short enough to pile up, so a longer one may need a lower rate.
+
+    """
+  with_tool(() => {
+    expect run_on(one_stray, "sweep --max-rejects 25") == CommandResult { stdout }
+  })
+}
+
+test "a run takes a manifest with chutes that it lacks" with scenarios {
+  stdout = """
+    parcel,length_mm,chute,fate,reason,repeat_laps,wait_ms
+    1,300,1,delivered,,0,1680
+    2,300,40,delivered,,0,1560
+    3,300,45,rejected,no such chute,0,1720
+    4,300,2,delivered,,0,1600
+
+    """
+  with_tool(() => {
+    expect run_on(one_stray, "run --ledger") == CommandResult { stdout }
   })
 }
