@@ -18,6 +18,12 @@ fn load_wave(given: Options) -> List<Parcel> {
 }
 
 fn answer(given: Options, parcels: [Parcel]) -> Text {
+  // A sweep gives no answer if over --max-rejects percent of the parcels have no chute on the loop.
+  claim if succeeds and given.command is :sweep(chosen) {
+    parcels.count(parcel => parcel.chute >= given.chutes) * 100_00
+      <= chosen.max_rejects.units * parcels.size
+  }
+
   match given.command {
     :run(chosen) => {
       run = simulation.run(given.setup(chosen), parcels, chosen.rate)
