@@ -19,6 +19,8 @@ Build it with `stet build -o tmp/sorter`. `tmp/sorter --help` lists the options 
 
 A short wave can pile up in the queue, on the loop or in the chutes, at a rate that couldn't be kept up. The sweep warns of that if the feeds, the carriers or the busiest packer needed over 5% more time than the wave took to arrive. To find the rate that lasts, give it more parcels.
 
+A sweep refuses a manifest in which more than `--max-rejects` percent of the parcels name a chute above `--chutes`, whatever their labels. It says how many do, and the highest chute that's named. `run` just rejects those parcels.
+
 ## What happens to the parcels?
 `run` tries one speed and rate. This one stops the loop for a minute.
 
@@ -76,6 +78,8 @@ The timing margin also needs the machine to behave. It assumes that the loop sli
 Those three are proved separately, each for one tick or one order. That they add up over a whole run, that the ring turns in step with the odometer, and that a parcel falls within its chute's mouth are only tested.
 
 It's also proved that the options for the machine, the missed readings, the repeat laps and the sweep's targets are copied faithfully into the simulation's settings. That those settings then take effect is only tested.
+
+A sweep is proved to give no answer if more than `--max-rejects` percent of the parcels have no chute on the loop, and its search never refuses a smaller share. The message and the exit code are only tested.
 
 ## What's checked on every run
 That the driver's records and orders match the physical parcels isn't proved. The simulated machine knows where everything really is, and stops the program if a parcel misses its carriers or its chute, shares a carrier, is torn between two, or enters a customer chute that's wrong or full, or if an order is sent out of range. At the end, each parcel's fate and laps in the driver's accounts have to match what happened to it. It's proved that a run gives no result if either check finds a fault.

@@ -8,7 +8,7 @@ import ./manifest
 import ./options { Invalid, Options }
 import ./report
 import ./simulation
-import ./sweep
+import ./sweep { MissingChutes }
 import ./wave { Mix, Parcel }
 
 fn load_wave(given: Options) -> List<Parcel> {
@@ -34,9 +34,21 @@ fn answer(given: Options, parcels: [Parcel]) -> Text {
         fail Invalid { message: "a sweep needs at least one parcel" }
       }
 
-      report.capacity(sweep.search(given.setup(), parcels, chosen.targets()))
+      setup = given.setup()
+      findings = sweep.search(setup, parcels, chosen.targets()) catch MissingChutes(missing) {
+        fail Invalid { message: explain(missing, parcels.size) }
+      }
+
+      report.capacity(findings)
     }
   }
+}
+
+fn explain(missing: MissingChutes, parcels: Size) -> LogLine {
+  var line: LogLine = "the loop has no chute for {missing.strays} of the {parcels} parcels, which"
+  line.add(" is more than --max-rejects allows. The manifest names chutes up to")
+  line.add(" {missing.highest + 1}, so check --chutes")
+  line
 }
 
 fn main() -> u8 {

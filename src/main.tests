@@ -253,6 +253,7 @@ test "a sweep refuses a manifest with too many parcels for chutes that it lacks"
   (text, options, count, highest) = each(
     (one_stray, "", 1, 45),
     (one_stray, "--max-rejects 24.99 --chutes 44", 1, 45),
+    (one_stray, "--chutes 1", 3, 45),
     (
       "length_mm,chute,label\n300,57,damaged\n300,40,\n300,41,\n300,2,\n",
       "--max-rejects 49.99",

@@ -28,8 +28,25 @@ pub data Finding {
   limit: Limit,  // what rules out the next rate up
 }
 
+pub data MissingChutes {
+  strays: Size,   // how many parcels have no chute on the loop
+  highest: Size,  // the highest chute that any parcel names, counting from 0
+}
+
 // Each speed is searched on a core of its own. They take the place of the setup's speed.
 pub fn search(setup: Setup, parcels: [Parcel], targets: Targets) -> List<Finding> {
+  // It fails just when over max_rejects percent of the parcels have no chute.
+  claim fails
+    == (parcels.count(parcel => parcel.chute >= setup.conditions.layout.chutes) * 100_00
+      > targets.max_rejects.units * parcels.size)
+
+  // Strays load no packer and don't count against the targets, so many would inflate the rate.
+  strays = parcels.count(parcel => parcel.chute >= setup.conditions.layout.chutes)
+  if targets.is_too_many(strays, parcels.size) {
+    highest = parcels.max_by(parcel => parcel.chute) else panic("there's at least one stray")
+    fail MissingChutes { strays, highest: highest.chute }
+  }
+
   parallel.map(speeds, speed => search_speed(Setup { ..setup, speed }, parcels, targets))
 }
 
@@ -65,8 +82,12 @@ fn best_trial(setup: Setup, parcels: [Parcel], targets: Targets, top: Int) -> Tr
   none
 }
 
+fn Targets.is_too_many(self, rejects: Int, parcels: Size) -> Bool {
+  rejects * 100_00 > @max_rejects.units * parcels
+}
+
 fn Targets.missed_by(self, avoidable_rejects: Int, parcels: Size, longest_wait: Int) -> Limit? {
-  if avoidable_rejects * 100_00 > @max_rejects.units * parcels { return :rejects }
+  if @is_too_many(avoidable_rejects, parcels) { return :rejects }
   if longest_wait > @max_wait { :queue } else { none }
 }
 
