@@ -300,3 +300,15 @@ test "a run takes a manifest with chutes that it lacks" with scenarios {
     expect run_on(one_stray, "run --ledger") == CommandResult { stdout }
   })
 }
+
+const ledger_heading = "parcel,length_mm,chute,fate,reason,repeat_laps,wait_ms\n"
+
+test "a misspelled heading is named as ignored" with scenarios {
+  with_tool(() => {
+    expect run_on("Order No,length_mm,chute,labels\nA1,300,1,damaged\n", "run --ledger")
+      == CommandResult {
+        stdout: "{ledger_heading}1,300,1,delivered,,0,1680\n",
+        stderr: "sorter: ignored columns: \"Order No\", labels\n",
+      }
+  })
+}
