@@ -312,3 +312,53 @@ test "a misspelled heading is named as ignored" with scenarios {
       }
   })
 }
+
+// Headings that the sorter doesn't read, as they're typed and as a message shows them.
+table Unread | typed: Str    | shown: Str {
+  order      | "Order No"    | `"Order No"`
+  id         | "ID"          | "ID"
+  plural     | " labels\t"   | "labels"
+  prefix     | "length"      | "length"
+  comma      | `"chute,old"` | `"chute,old"`
+  line_break | "\"label\n\"" | `"label\x0a"`
+  accent     | "Größe"       | `"Größe"`
+  empty      | ""            | ""
+  spaces     | "  "          | ""
+}
+
+// Each would change a parcel, or be refused, if it were read.
+table Decoy | text: Str {
+  label     | "double"
+  number    | "900"
+  blank     | ""
+}
+
+test "other columns change no answer, and each one with a heading is named" (
+  drawn: List<(Unread, Decoy, u8)>,
+  is_sweep: Bool,
+) with scenarios {
+  // Each column has a heading, a cell for each of two parcels, and what it is if it's unread.
+  var columns: List<(Str, Str, Str, Unread?)> = [
+    ("Length_mm", "300", "1100", none),
+    (" chute", "1", "2", none),
+    ("LABEL", "damaged", "", none),
+  ]
+  for (heading, decoy, place) in drawn {
+    if columns.any(column => column.3 == heading) { continue }
+    columns.insert(
+      Int(place) % (columns.size + 1),
+      (heading.typed, decoy.text, decoy.text, heading),
+    )
+  }
+
+  lines = [columns.map(each => each.0), columns.map(each => each.1), columns.map(each => each.2)]
+  named = columns.filter_map(column => column.3?.shown).filter(shown => shown != "")
+  stderr = if named.is_empty() { "" } else { "sorter: ignored columns: {named.join(", ")}\n" }
+  command = if is_sweep { "sweep {small}" } else { "run {small} --ledger" }
+  with_tool(() => {
+    plain = run_on("length_mm,chute,label\n300,1,damaged\n1100,2,\n", command)
+    expect plain.exit_code == 0 and plain.stderr == ""
+    expect run_on(lines.map(line => line.join(",")).join("\n"), command)
+      == CommandResult { stdout: plain.stdout, stderr }
+  })
+}
