@@ -4,7 +4,6 @@
 - SPEC.md gives no dimensions, speeds or file formats. The machine in src/machine.stet is made up, with sizes that are usual for a cross-belt sorter. Are they close to the marketplace's?
 - SPEC.md speaks of missed sensors, and not of lost commands. So a carrier that's in range of a transmitter always hears it. If orders can be lost, two carriers can only be sure to fire together with a wire between them. Should lost orders be simulated? The driver has no defense against them: with 1 in 1,000 lost, the default run stops at a broken rule.
 - A missed reading is taken to give no answer, and never a wrong one. So the scanner sees both of a box's two labels or neither, and a feed's eye sees all of a parcel or none. Should wrong readings be simulated too? The default run stops at a broken rule if 1 tag in 1,000 is misread, or if 1 scan in 100 sees only the wrong one of two labels.
-- A manifest's other columns are ignored, so a misspelled heading such as `labels` makes every label clear. Should unknown columns be refused? An export with order numbers would then have to be trimmed first.
 - Should the size of a run be limited? SPEC.md gives no limit, so there's none. Too many `--parcels` run out of memory, with exit code 102. Idle time is simulated too, so 20,000 parcels at `--rate 10` take 15 seconds.
 
 ## Rules that must always hold
@@ -16,6 +15,7 @@
 6. A parcel lands on the carriers and in the chute that it was aimed at, whatever the speed does and whichever readings are missed.
 7. A carrier is commanded only as it passes a transmitter.
 8. A sweep never recommends a rate when more of the parcels than `--max-rejects` allows have no chute on the loop.
+9. A column that the sorter ignores never changes what becomes of a parcel, and is never ignored in silence if it has a heading.
 
 ## Other rules
 - A parcel over 500 mm is long. A carrier passes every 700 mm, and the top speed is 3 m/s.
@@ -32,4 +32,5 @@
 - "Carriers in use" is the share of carriers that leave the last feed loaded, over the whole run.
 - A sweep tries 1 to 3 m/s in steps of 0.5, and each rate in steps of 100 an hour, from the top down, with one seed. Near a target, a lower rate than the one that it finds can miss it by chance. Of speeds that tie, it recommends the slowest.
 - The parcels with no chute that a sweep does accept show in its "Rejected" column, but use up none of `--max-rejects`.
-- With `--manifest`, the options that make up parcels are ignored, and so are the file's other columns.
+- With `--manifest`, the options that make up parcels are ignored.
+- An ignored heading is shown without the spaces around it. One that isn't a plain word is quoted, with any line break escaped, and is cut short after 1,000 bytes. The line is printed even if the command is then refused for another reason.

@@ -52,6 +52,10 @@ Both commands make up 20,000 parcels, unless you give them your own, in order of
     2,1100,4,delivered,,0,1700
     3,450,2,rejected,label not read,2,1720
 
+Other columns are ignored, and one line on standard error names them. Look there for a misspelled heading: with `labels`, every label counts as clear.
+
+    sorter: ignored columns: "Order No", labels
+
 A million parcels take about 3 seconds and 120 MB to run. The exit code is 2 for a wrong option or manifest.
 
 ## How it works
@@ -88,5 +92,6 @@ That the driver's records and orders match the physical parcels isn't proved. Th
 - **The driver against those checks,** with generated waves, speed changes, stops and up to 90% missed readings. Other tests force the worst slip, the longest blind run and the longest parcels together. Parcels then board over 70 mm off, and still land in their chutes.
 - **The simulated machine.** Its checks catch a bad driver, at the stated tolerances. Its loop slips over the whole range, each sensor misses its share of readings, and parcels board off center.
 - **The command.** Each option has its effect on a run or a sweep, and a description in the help.
+- **A manifest's other columns.** They change no answer, and each one that has a heading is named.
 - **The sweep.** No higher rate than the one that it finds meets the targets. A rate that comes with no warning holds, to within a tenth, for a wave ten times as long.
 - Measuring, that no feed is starved, that a nudge really centers a parcel, that every parcel leaves the loop in the end, reading a manifest, and the reports.

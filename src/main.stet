@@ -12,9 +12,23 @@ import ./sweep { MissingChutes }
 import ./wave { Mix, Parcel }
 
 fn load_wave(given: Options) -> List<Parcel> {
-  if given.manifest is some(file) { return manifest.parse(io.read_text(file.path())) }
+  if given.manifest is some(file) { return read_manifest(file.path()) }
   mix = Mix { long: given.long, bad_labels: given.bad_labels }
   wave.generate(given.parcels, mix, given.chutes, given.seed)
+}
+
+fn read_manifest(path: Path) -> List<Parcel> {
+  text = io.read_text(path)
+  parcels = manifest.parse(text)
+  ignored = manifest.ignored_columns(text)
+  if not ignored.is_empty() {
+    // A LogLine quotes a heading that isn't a plain word, so that none can break the line.
+    var line: LogLine = "sorter: ignored columns: {ignored[0]}"
+    for heading in ignored[1..] { line.add(", {heading}") }
+    Log.line(line)
+  }
+
+  parcels
 }
 
 fn answer(given: Options, parcels: [Parcel]) -> Text {

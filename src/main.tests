@@ -362,3 +362,12 @@ test "other columns change no answer, and each one with a heading is named" (
       == CommandResult { stdout: plain.stdout, stderr }
   })
 }
+
+test "ignored columns are named if the manifest was read, whatever happens next" with scenarios {
+  (row, is_read) = each(("300,45,A1", true), ("99,1,A1", false))
+  with_tool(() => {
+    result = run_on("length_mm,chute,id\n{row}\n", "sweep")
+    expect result.exit_code == 2 and result.stdout == ""
+    expect result.stderr.contains("sorter: ignored columns: id\n") == is_read
+  })
+}
