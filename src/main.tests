@@ -371,3 +371,20 @@ test "ignored columns are named if the manifest was read, whatever happens next"
     expect result.stderr.contains("sorter: ignored columns: id\n") == is_read
   })
 }
+
+test "ignored columns may share a name, and it's given once" with scenarios {
+  text = "ID,length_mm,note,chute,id,Label,note\n7,300,a,1,8,damaged,b\n"
+  with_tool(() => {
+    expect run_on(text, "run --ledger") == CommandResult {
+      stdout: "{ledger_heading}1,300,1,rejected,label not read,2,1680\n",
+      stderr: "sorter: ignored columns: ID, note\n",
+    }
+  })
+}
+
+test "a second chute column is refused" with scenarios {
+  with_tool(() => {
+    result = run_on("length_mm,chute, Chute\n300,1,2\n", "run --ledger")
+    expect result.exit_code == 2 and result.stdout == ""
+  })
+}
