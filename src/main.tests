@@ -317,6 +317,8 @@ test "a misspelled heading is named as ignored" with scenarios {
 table Unread | typed: Str    | shown: Str {
   order      | "Order No"    | `"Order No"`
   id         | "ID"          | "ID"
+  small_id   | "id"          | "id"
+  spaced_id  | " Id "        | "Id"
   plural     | " labels\t"   | "labels"
   prefix     | "length"      | "length"
   comma      | `"chute,old"` | `"chute,old"`
@@ -333,7 +335,7 @@ table Decoy | text: Str {
   blank     | ""
 }
 
-test "other columns change no answer, and each one with a heading is named" (
+test "other columns change no answer, and each heading is named once" (
   drawn: List<(Unread, Decoy, u8)>,
   is_sweep: Bool,
 ) with scenarios {
@@ -344,7 +346,6 @@ test "other columns change no answer, and each one with a heading is named" (
     ("LABEL", "damaged", "", none),
   ]
   for (heading, decoy, place) in drawn {
-    if columns.any(column => column.3 == heading) { continue }
     columns.insert(
       Int(place) % (columns.size + 1),
       (heading.typed, decoy.text, decoy.text, heading),
@@ -352,7 +353,13 @@ test "other columns change no answer, and each one with a heading is named" (
   }
 
   lines = [columns.map(each => each.0), columns.map(each => each.1), columns.map(each => each.2)]
-  named = columns.filter_map(column => column.3?.shown).filter(shown => shown != "")
+  var named = List<Str>()
+  for shown in columns.filter_map(column => column.3?.shown) {
+    if shown != "" and not named.any(earlier => earlier.equals_no_case_ascii(shown)) {
+      named.push(shown)
+    }
+  }
+
   stderr = if named.is_empty() { "" } else { "sorter: ignored columns: {named.join(", ")}\n" }
   command = if is_sweep { "sweep {small}" } else { "run {small} --ledger" }
   with_tool(() => {

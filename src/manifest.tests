@@ -51,3 +51,25 @@ test "two columns that could both be the label are refused" {
   heading = each("label", "Label", " label")
   expect parse("length_mm,chute,label,{heading}\n300,1,clear,damaged\n") fails _
 }
+
+table Column | cell: Str {
+  length_mm  | "300"
+  chute      | "1"
+  label      | "clear"
+}
+
+test "a column that's read can't come twice, however it's typed" (
+  column: Column,
+  typing: Typing,
+  is_first: Bool,
+  has_row: Bool,
+) {
+  heading = typing.of(column.name)
+  (header, row) = if is_first {
+    ("{heading},length_mm,chute,label", "{column.cell},300,1,clear")
+  } else {
+    ("length_mm,chute,label,{heading}", "300,1,clear,{column.cell}")
+  }
+
+  expect parse(if has_row { "{header}\n{row}\n" } else { "{header}\n" }) fails _
+}
