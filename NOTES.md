@@ -33,4 +33,5 @@
 - A sweep tries 1 to 3 m/s in steps of 0.5, and each rate in steps of 100 an hour, from the top down, with one seed. Near a target, a lower rate than the one that it finds can miss it by chance. Of speeds that tie, it recommends the slowest.
 - The parcels with no chute that a sweep does accept show in its "Rejected" column, but use up none of `--max-rejects`.
 - With `--manifest`, the options that make up parcels are ignored.
-- An ignored heading is shown without the spaces around it. One that isn't a plain word is quoted, with any line break escaped, and is cut short after 1,000 bytes. The line is printed even if the command is then refused for another reason.
+- A manifest's row of empty cells is skipped. One with only an ignored cell filled in is refused, as a parcel with no length.
+- Ignored headings that differ only in spaces around them or in ASCII capitals are one name, which is shown as it's first written, without those spaces. One that isn't a plain word is quoted, with any line break escaped, and is cut short after 1,000 bytes. The line is printed even if the command is then refused for another reason.

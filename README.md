@@ -52,7 +52,7 @@ Both commands make up 20,000 parcels, unless you give them your own, in order of
     2,1100,4,delivered,,0,1700
     3,450,2,rejected,label not read,2,1720
 
-Other columns are ignored, and one line on standard error names them. Look there for a misspelled heading: with `labels`, every label counts as clear.
+A second `length_mm`, `chute` or `label` column is refused. Other columns are ignored, even if they share a name, and one line on standard error names them. Look there for a misspelled heading: with `labels`, every label counts as clear.
 
     sorter: ignored columns: "Order No", labels
 

@@ -14,8 +14,18 @@ const padding = ascii_set(" \t")
 
 // Capitals and spaces don't count, or a column headed "Label" would be ignored as an unknown one.
 pub fn parse(text: Str) -> List<Parcel> {
-  options = csv.RecordOptions { allow_missing: ["label"], trim_cells: true }
-  rows = csv.decode<Row>(text.lower_ascii(), ',', options)
+  (headings, line) = read_header(text)
+  for column in csv.column_names<Row>() {
+    if headings.count(heading => heading.equals_no_case_ascii(column)) > 1 {
+      fail csv.RecordError { column, line, message: "two columns have the same name" }
+    }
+  }
+
+  // Any other name may be repeated, and a row may be of any size.
+  header_rules = csv.HeaderRules { duplicate_names: :first }
+  options = csv.Options { header_rules, max_row_bytes: text.size }
+  records = csv.RecordOptions { allow_missing: ["label"], trim_cells: true }
+  rows = csv.decode_with<Row>(text.lower_ascii(), options, records: records)
   rows.map(row => Parcel {
     length: row.length_mm,
     chute: row.chute - 1,
@@ -23,10 +33,22 @@ pub fn parse(text: Str) -> List<Parcel> {
   })
 }
 
-// The headings that `parse` doesn't read, as they're written, leaving out blank ones.
+// The headings that `parse` doesn't read, each as it's first written, leaving out blank ones.
 pub fn ignored_columns(text: Str) -> List<Text> {
-  known = csv.column_names<Row>()
-  csv.named_reader(text, ',').names
-    .map(heading => copy heading.trim_chars(padding))
-    .filter(heading => not heading.is_blank() and not known.has(heading.lower_ascii()))
+  (headings, _) = read_header(text)
+  var seen = Set.of(csv.column_names<Row>()), ignored = List<Text>()
+  for heading in headings {
+    name = heading.lower_ascii()
+    if not name.is_blank() and not seen.has(name) { ignored.push(heading) }
+    seen.add(name)
+  }
+
+  ignored
+}
+
+// The headings without their padding, and the line that they're on. An empty file has none.
+fn read_header(text: Str) -> (List<Text>, Size) {
+  var reader = csv.reader(text, ',')
+  _ = reader.next()
+  (reader.row.map(heading => copy heading.trim_chars(padding)), reader.line)
 }

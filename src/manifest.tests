@@ -73,3 +73,15 @@ test "a column that's read can't come twice, however it's typed" (
 
   expect parse(if has_row { "{header}\n{row}\n" } else { "{header}\n" }) fails _
 }
+
+test "a row may be of any size, and the last needs no line break" {
+  expect parse("length_mm,chute,note\n300,1,{"x".repeat(2 << 20)}")
+    == [Parcel { length: 300, chute: 0 }]
+  expect parse("length_mm,chute") == []
+}
+
+test "a row of empty cells is skipped, but not one with only an ignored cell filled in" {
+  expect parse("length_mm,chute,id,id\n,,,\n") == []
+  row = each(",,A1,", ",,,A1")
+  expect parse("length_mm,chute,id,id\n{row}\n") fails csv.RecordError { line: 2, .. }
+}
