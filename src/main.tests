@@ -395,3 +395,23 @@ test "a second chute column is refused" with scenarios {
     expect result.exit_code == 2 and result.stdout == ""
   })
 }
+
+test "a sweep warns of 200 an hour for a packer who clears 180" with scenarios {
+  set_time_limit(120s)
+  stdout = """
+      Speed  Parcels an hour  Repeat laps  Rejected  Carriers in use  Limited by
+    1.0 m/s              200            0     0.00%            4.67%  rejects
+    1.5 m/s              200            0     0.00%            3.12%  rejects
+    2.0 m/s              200            0     0.00%            2.35%  rejects
+    2.5 m/s              200            0     0.00%            1.88%  rejects
+    3.0 m/s              200            0     0.00%            1.57%  rejects
+
+    The loop can take 200 parcels an hour, at 1.0 m/s.
+    This wave is short enough to pile up, so a longer one may need a lower rate.
+
+    """
+  with_tool(() => {
+    command = "sweep --parcels 100 --chutes 1 --pack-time 20s --bad-labels 0 --missed 0"
+    expect run_command(command) == CommandResult { stdout }
+  })
+}

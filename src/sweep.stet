@@ -70,6 +70,11 @@ fn search_speed(setup: Setup, parcels: [Parcel], targets: Targets) -> Finding {
 }
 
 fn best_trial(setup: Setup, parcels: [Parcel], targets: Targets, top: Int) -> Trial? {
+  // The warning is judged at the very rate that's found.
+  claim if result is some(trial) {
+    trial.is_flattered == is_flattered(setup, trial.run, trial.rate)
+  }
+
   for steps in reverse 1..=top {
     rate = steps * rate_step
     run = simulation.run_unless(setup, parcels, rate, plant => {

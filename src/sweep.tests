@@ -132,3 +132,13 @@ test "a rate is flattered if the busiest packer needs a twentieth more time than
   run = run_of(fates.map(fate => Outcome { fate, repeat_laps: 0, wait: 0 }))
   expect is_flattered(small(pack_ticks), run, 3600) == (pack_ticks > 420)
 }
+
+test "the warning is judged at the very rate that's found" {
+  // At 200 an hour, a parcel arrives every 3,600 ticks, and a twentieth more is 3,780. At 199 or
+  // 201, that's about 19 ticks more or less, so one of these would be judged wrongly.
+  pack_ticks: Size = each(3780, 3781)
+  parcels = List.filled(10, Parcel { length: 300, chute: 0 })
+  finding = search_speed(small(pack_ticks), parcels, Targets { max_wait: 1000, max_rejects: 0 })
+  best = finding.best else panic("the chute holds what the packer is behind by")
+  expect best.rate == 200 and best.is_flattered == (pack_ticks > 3780)
+}
