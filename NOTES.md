@@ -1,10 +1,7 @@
 # Notes
 
 ## Open questions
-- SPEC.md gives no dimensions, speeds or file formats. The machine in src/machine.stet is made up, with sizes that are usual for a cross-belt sorter. Are they close to the marketplace's?
-- SPEC.md speaks of missed sensors, and not of lost commands. So a carrier that's in range of a transmitter always hears it. If orders can be lost, two carriers can only be sure to fire together with a wire between them. Should lost orders be simulated? The driver has no defense against them: with 1 in 1,000 lost, the default run stops at a broken rule.
-- A missed reading is taken to give no answer, and never a wrong one. So the scanner sees both of a box's two labels or neither, and a feed's eye sees all of a parcel or none. Should wrong readings be simulated too? The default run stops at a broken rule if 1 tag in 1,000 is misread, or if 1 scan in 100 sees only the wrong one of two labels.
-- Should the size of a run be limited? SPEC.md gives no limit, so there's none. Too many `--parcels` run out of memory, with exit code 102. Idle time is simulated too, so 20,000 parcels at `--rate 10` take 15 seconds.
+None.
 
 ## Rules that must always hold
 1. No carrier is reserved for two parcels.
@@ -18,12 +15,11 @@
 9. A column that the sorter ignores never changes what becomes of a parcel, and is never ignored in silence if it has a heading.
 
 ## Other rules
-- A parcel over 500 mm is long. A carrier passes every 700 mm, and the top speed is 3 m/s.
 - The loop runs up to 1% faster or slower than it's told to, and never by more, even at a crawl.
 - Parcels arrive evenly spaced, and queue without limit for the feed that's been idle the longest. A wait runs from a parcel's arrival until it's on the loop.
 - A parcel that its feed's eye missed is measured again, and never merged on a guess.
 - A feed that finds no room holds the nearest empty carriers upstream, and the feed that's waited longest picks first, so that other feeds can't starve it. A long parcel still has to wait until two adjacent carriers come round empty.
-- `--missed` applies to the tag reader, the feeds' eyes, the scanner, the gauge and the chutes' counters, each independently. It doesn't apply to the switch at a feed's gate.
+- `--missed` applies to the tag reader, the feeds' eyes, the scanner, the gauge and the chutes' counters, each independently. The scanner sees both of a box's two labels or neither, and an eye sees all of a parcel or none.
 - After four pitches with no tag, the driver gives no orders until it sees one.
 - A parcel goes round again if its chute is full, its label wasn't read, it wasn't recentered or its discharge couldn't be timed. It's rejected once it has had `--repeat-laps` more laps, for its latest reason. If the reject can't be timed either, it goes round yet again. One that passes the scanner while the driver is unsure of its position counts as "label not read" or "not recentered".
 - A parcel with two labels, or with one for a chute that doesn't exist, is rejected as soon as that's been read.

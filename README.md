@@ -58,6 +58,16 @@ A second `length_mm`, `chute` or `label` column is refused. Other columns are ig
 
 A million parcels take about 3 seconds and 120 MB to run. The exit code is 2 for a wrong option or manifest.
 
+## Limits
+- **The machine's dimensions are made up,** so compare them with your own loop's.
+  - Carriers are 700 mm apart, center to center. The loop's top speed is 3 m/s, it changes speed by 0.4 m/s each second, and it slips by up to 1%.
+  - Parcels are 100 to 1,200 mm long, and one over 500 mm takes two carriers. The belts on the feeds and the carriers run at 2 m/s.
+  - Feeds are 3.5 m apart. Customer chutes are 1.6 m wide, in facing pairs every 2.1 m.
+  - By default there are 6 feeds, 40 chutes that hold 20 parcels each, and 103 carriers, which make a loop of 72 m. Options change those numbers.
+- **An order that's sent in range is never lost,** and a feed's gate switch never fails.
+- **A reading can be missed, but is never wrong.** The driver has no defense against wrong readings or lost orders.
+- **A run's size has no limit but memory.** Running out gives exit code 102.
+
 ## How it works
     tag reader -> feeds -> scanner and gauge -> customer chutes -> reject chute -> back round
 
@@ -84,6 +94,8 @@ Those three are proved separately, each for one tick or one order. That they add
 It's also proved that the options for the machine, the missed readings, the repeat laps and the sweep's targets are copied faithfully into the simulation's settings. That those settings then take effect is only tested.
 
 A sweep is proved to give no answer if more than `--max-rejects` percent of the parcels have no chute on the loop, and its search never refuses a smaller share. The message and the exit code are only tested.
+
+It's proved that the search at each speed judges the pile-up warning at the very rate that it finds. The rule for the warning, and that the report prints the recommended speed's, are only tested.
 
 ## What's checked on every run
 That the driver's records and orders match the physical parcels isn't proved. The simulated machine knows where everything really is, and stops the program if a parcel misses its carriers or its chute, shares a carrier, is torn between two, or enters a customer chute that's wrong or full, or if an order is sent out of range. At the end, each parcel's fate and laps in the driver's accounts have to match what happened to it. It's proved that a run gives no result if either check finds a fault.
