@@ -51,7 +51,8 @@ pub fn launch_ticks(length: Length) -> Int {
 pub const warning = 3
 
 pub type FeedCount = Int where 1 <= it <= 64  // A feed's sensor is one bit of a 64-bit word.
-pub type ChuteCount = Int where 1 <= it <= 10_000
+pub type ChuteCount = Int where 1 <= it <= max_chutes
+pub const max_chutes = 10_000
 pub type Capacity = Int where it >= 1  // how many parcels a chute holds
 pub type CarrierCount = Int where 2 <= it <= 100_000
 
@@ -69,10 +70,23 @@ pub const chute_spacing = 3
 // the return run. Feeds and chutes are numbered from 0 here, and from 1 for people.
 pub data Layout {
   feeds: FeedCount,
-  chutes: ChuteCount,
+  chutes: ChuteCount,  // the ordinary customer chutes, which are the ones that a label can name
+  // The spare ones are numbered on from those. Each has the chute that it serves, unless it's idle.
+  spares: List<Size?> = [],
   carriers: CarrierCount,
   chute_capacity: Capacity = 20,
-} where carriers >= fewest_carriers(feeds, chutes)
+}
+  where chutes + spares.size <= max_chutes,
+    carriers >= fewest_carriers(feeds, chutes + spares.size),
+    spares.all(spare => spare is not some(served) or served < chutes)
+
+// How many customer chutes there are, ordinary and spare.
+pub fn Layout.all_chutes(self) -> ChuteCount { @chutes + @spares.size }
+
+// The ordinary chute whose parcels this customer chute takes. It's none for an idle spare.
+pub fn Layout.serves(self, chute: Size) -> Size? {
+  if chute < @chutes { chute } else { @spares[chute - @chutes] }
+}
 
 // The shortest loop that has room for all the stations.
 pub fn fewest_carriers(feeds: FeedCount, chutes: ChuteCount) -> Int {
@@ -97,14 +111,14 @@ pub fn Layout.scanner(self) -> Int { scanner(@feeds) }
 
 pub fn Layout.chute_transmitter(self, chute: Int) -> Int { chute_transmitter(@feeds, chute) }
 
-pub fn Layout.reject_transmitter(self) -> Int { reject_transmitter(@feeds, @chutes) }
+pub fn Layout.reject_transmitter(self) -> Int { reject_transmitter(@feeds, @all_chutes()) }
 
 pub fn Layout.has_transmitter(self, position: Int) -> Bool {
   position == @scanner()
     or position == @reject_transmitter()
     or feed_transmitter(0) <= position < feed_transmitter(@feeds)
       and (position - feed_transmitter(0)) % feed_spacing == 0
-    or @chute_transmitter(0) <= position <= @chute_transmitter(@chutes - 1)
+    or @chute_transmitter(0) <= position <= @chute_transmitter(@all_chutes() - 1)
       and (position - @chute_transmitter(0)) % chute_spacing == 0
 }
 

@@ -29,7 +29,7 @@ pub table Breach    | text: Str {
   torn              | "a long parcel's carriers didn't run together"
   off_center        | "a parcel was discharged to a customer chute without being recentered"
   spilled           | "a parcel was discharged where there's no chute"
-  missorted         | "a parcel went down a customer chute that wasn't its own"
+  missorted         | "a parcel went down a customer chute that doesn't serve its label"
   overfilled        | "a parcel was discharged to a full chute"
 }
 
@@ -100,7 +100,7 @@ pub fn Plant.new(conditions: Conditions, take parcels: List<Parcel>, rate: Rate)
     rate,
     idle_feeds: Deque.of(List.filled_by(layout.feeds, feed => Size(feed))),
     on_feed: List.filled(layout.feeds, Size(0)),
-    chutes: List.filled(layout.chutes, Chute {}),
+    chutes: List.filled(layout.all_chutes(), Chute {}),
   }
 }
 

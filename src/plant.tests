@@ -1,10 +1,11 @@
 // The plant is the judge in the driver's tests, so these play a bad driver by hand, to show that
 // it notices.
 
+const two_chutes = Layout { feeds: 1, chutes: 2, carriers: 24, chute_capacity: 1 }
+
 // At 2 m/s, a step takes 70 ticks. The one feed's transmitter is at position 2, the scanner is at
 // 8, the chutes' transmitter is at 11, and the reject chute's is at 15.
-fn started(parcels: [Parcel]) -> Plant {
-  layout = Layout { feeds: 1, chutes: 2, carriers: 24, chute_capacity: 1 }
+fn started(parcels: [Parcel], layout: Layout = two_chutes) -> Plant {
   var plant =
     Plant.new(Conditions { layout, missed: 0, seed: 1, pack_ticks: 10_000 }, parcels, 100_000)
   plant.speed = 2000
@@ -126,6 +127,27 @@ test "a parcel can't go anywhere else" {
   plant.board(0, false)
   plant.fire(0, transmitter, side, delay)
   expect plant.breach == breach
+}
+
+test "a spare takes only the parcels of the chute that it serves" {
+  // Chute 2 is the spare, and its transmitter is at 14.
+  served: Size? = each(0, 1, none)
+  chute = each(0, 1, 2)
+  var plant = started([Parcel { ..short, chute }], Layout { ..two_chutes, spares: [served] })
+  plant.board(0, false)
+  plant.fire(0, 14, :left)
+  expect plant.breach == if served == chute { none } else { :missorted }
+  expect plant.trips[0].landing == if served == chute { :customer(2) } else { none }
+}
+
+test "a spare has its own room, and can be overfilled" {
+  transmitter = each(11, 14)
+  var plant = started([short, short], Layout { ..two_chutes, spares: [0] })
+  plant.board(0, false)
+  plant.fire(0, 14, :left)
+  plant.board(0, false)
+  plant.fire(0, transmitter, :left)
+  expect plant.breach == if transmitter == 14 { :overfilled } else { none }
 }
 
 test "a lucky guess at a bad label is still a missort" {

@@ -32,7 +32,8 @@ fn Plant.drop(edit self, carrier: Size, side: Side) {
   parcel = @parcels[@trips[rider.serial].parcel]
   landing = @chute_beside(carrier, rider, parcel.length, side) else return @trip(:spilled)
   if landing is :customer(chute) {
-    if parcel.label is not :clear or parcel.chute != chute { return @trip(:missorted) }
+    is_served = @conditions.layout.serves(chute) == parcel.chute
+    if parcel.label is not :clear or not is_served { return @trip(:missorted) }
     if rider.across.abs() > max_off_center { return @trip(:off_center) }
     @fill_chute(chute)
   } else if parcel.is_deliverable(@conditions.layout.chutes) {
@@ -57,7 +58,7 @@ fn Plant.chute_beside(self, carrier: Size, rider: Rider, length: Length, side: S
   from_first = @distance_past(layout.chute_transmitter(0) + machine.warning, carrier, rider.behind)
   pair = (from_first + spacing / 2).floor_mod(@belts.size * pitch) / spacing
   chute = 2 * pair + Int(side is :right)
-  if chute >= layout.chutes { return none }
+  if chute >= layout.all_chutes() { return none }
   off = @distance_past(layout.chute_transmitter(chute) + machine.warning, carrier, rider.behind)
   if 2 * off.abs() + length * mm <= chute_mouth { :customer(chute) } else { none }
 }
