@@ -24,22 +24,32 @@ pub type Driver {
   last_travel: Int = 0,  // how far the loop was told to go in the last tick
 }
   claim @ring.slots.size == @layout.carriers
-  claim @chutes.tallies.size == @layout.chutes and @chutes.capacity == @layout.chute_capacity
+  claim @chutes.tallies.size == @layout.all_chutes() and @chutes.capacity == @layout.chute_capacity
 
-// Whether the parcel here has been identified and recentered, and its chute is on this side.
+// Whether this is the chute that the parcel's label names, or a spare that serves that one.
+spec fn belongs_in(layout: Layout, status: Status, chute: Int) -> Bool {
+  status.identity is :bound_for(label)
+    and (0 <= chute < layout.chutes and chute == label
+      or 0 <= chute - layout.chutes < layout.spares.size
+        and layout.spares[chute - layout.chutes] == label)
+}
+
+// Whether the parcel here has been recentered, and belongs in the chute on this side.
 spec fn is_at_own_chute(layout: Layout, ring: Ring, transmitter: Size, side: Side) -> Bool {
   transmitter < ring.slots.size
     and ring.load_at(transmitter) is some(load)
     and load.status.is_centered
-    and load.status.identity is :bound_for(chute)
-    and layout.chute_transmitter(chute) == transmitter
-    and machine.chute_side(chute) == side
+    and any chute in 0..layout.all_chutes() {
+      belongs_in(layout, load.status, chute)
+        and layout.chute_transmitter(chute) == transmitter
+        and machine.chute_side(chute) == side
+    }
 }
 
 // Whether this order fires a parcel at the chute that its fate names.
 spec fn is_fired_at(fate: Fate, layout: Layout, transmitter: Size, motion: Motion) -> Bool {
   match fate {
-    :delivered(chute) => chute < layout.chutes
+    :delivered(chute) => chute < layout.all_chutes()
       and transmitter == layout.chute_transmitter(chute)
       and motion == :discharge(machine.chute_side(chute))
     :rejected(_) =>
@@ -75,7 +85,7 @@ pub fn Driver.new(layout: Layout, speed: Speed, max_repeat_laps: Size) -> Driver
     ring: Ring.new(layout.carriers),
     feeds: Feeds.new(layout.feeds),
     holds: Holds.new(layout),
-    chutes: Chutes.new(layout.chutes, layout.chute_capacity),
+    chutes: Chutes.new(layout.all_chutes(), layout.chute_capacity),
   }
 }
 
@@ -101,7 +111,7 @@ pub fn Driver.tick(edit self) {
   claim never uses orders.send except [Driver.step]
   claim never uses Ring.set_status except [Driver.step]
 
-  // A discharge is to the reject chute, or else to the chute that the parcel's label names.
+  // A discharge is to the reject chute, or else to the chute that the label names or its spare.
   claim before orders.send(ring, transmitter, _, motion) {
     if motion is :discharge(side) {
       transmitter == old @layout.reject_transmitter() and side == machine.reject_side
@@ -211,13 +221,7 @@ fn Driver.step(edit self) {
     @holds.serve_line(@ring)
     @scan()
     @recenter()
-    for chute in 0..@layout.chutes by 2 {
-      invariant @ring.released == old @ring.released + settled_serials()
-      invariant bookings_match(old @chutes, @chutes)
-
-      @deliver(@layout.chute_transmitter(chute), overshoot)
-    }
-
+    @serve_chutes(overshoot)
     @reject(overshoot)
   }
 
@@ -282,22 +286,43 @@ fn Driver.recenter(edit self) {
   @ring.set_status(position, Status { ..status, is_centered: true })
 }
 
-// Discharges the parcel at this transmitter, if it's for one of the two chutes there.
-fn Driver.deliver(edit self, transmitter: Size, overshoot: Int) {
+// Serves each facing pair of customer chutes, and tries the lower number first.
+fn Driver.serve_chutes(edit self, overshoot: Int) {
+  claim bookings_match(old @chutes, @chutes)
+  claim @ring.released == old @ring.released + settled_serials()
+
+  first = @layout.chute_transmitter(0)
+  for pair in 0..@layout.all_chutes().ceil_div(2) {
+    invariant @ring.released == old @ring.released + settled_serials()
+    invariant bookings_match(old @chutes, @chutes)
+
+    // Most pairs are two ordinary chutes for other labels, and a long loop must skip them quickly.
+    load = @ring.load_at(first + pair * machine.chute_spacing) else continue
+    :bound_for(label) = load.status.identity else continue
+    if label / 2 != pair and 2 * pair + 1 < @layout.chutes { continue }
+
+    @deliver(2 * pair, overshoot)
+    if 2 * pair + 1 < @layout.all_chutes() { @deliver(2 * pair + 1, overshoot) }
+  }
+}
+
+// Discharges the parcel at this chute's transmitter, if the chute serves it and has room.
+fn Driver.deliver(edit self, chute: Size, overshoot: Int) {
   claim bookings_match(old @chutes, @chutes)
   claim @ring.released == old @ring.released + settled_serials()
 
   // A parcel is only discharged once it has a place of its own in the chute that it's aimed at.
   claim orders.send.calls.size <= 1
   claim before orders.send(_, position, _, motion) {
-    last Chutes.book(_, chute) returned true
-      and position == old @layout.chute_transmitter(chute)
-      and motion == :discharge(machine.chute_side(chute))
+    last Chutes.book(_, booked) returned true
+      and position == old @layout.chute_transmitter(booked)
+      and motion == :discharge(machine.chute_side(booked))
   }
 
+  transmitter = @layout.chute_transmitter(chute)
   load = @ring.load_at(transmitter) else return
-  :bound_for(chute) = load.status.identity else return
-  if @layout.chute_transmitter(chute) != transmitter or not load.status.is_centered { return }
+  :bound_for(label) = load.status.identity else return
+  if @layout.serves(chute) != label or not load.status.is_centered { return }
   delay = orders.discharge_delay(@plan, overshoot, load.is_long) else return
 
   if @chutes.book(chute) {

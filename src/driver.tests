@@ -84,6 +84,23 @@ test "a chute that was full on one lap isn't blamed for the next" {
   expect ledger.repeat_laps[Int(Problem.not_timed)] == 1
 }
 
+test "a full chute is blamed for the lap, even if its spare is then passed too slowly to time" {
+  spared = Layout { ..layout, spares: [0], chute_capacity: 1 }
+  var driver = Driver.new(spared, 2500, 2), ledger = Ledger.new(1)
+  var plant = Plant.new(Conditions { layout: spared, missed: 0, seed: 1 }, [], 1)
+  position = spared.chute_transmitter(0)
+  driver.ring.reserve(position, false)
+  driver.ring.set_status(position, Status { identity: :bound_for(0), is_centered: true })
+  with Hardware = edit plant, Journal = edit ledger {
+    expect driver.chutes.book(0)
+    driver.deliver(0, 0)
+    driver.plan = Plan.new(300)
+    for _ in position..spared.reject_transmitter() { driver.step() }
+  }
+
+  expect ledger.accounts[0].fate is none and ledger.repeat_laps[Int(Problem.chute_full)] == 1
+}
+
 // The one feed's transmitter is 15 positions before that of chute 4, and 25 before the reject's.
 const long_loop = Layout { feeds: 1, chutes: 10, carriers: 33, chute_capacity: 1000 }
 

@@ -11,7 +11,7 @@ pub data Status {
   identity: Identity = :unread,
   is_centered: Bool = false,
   repeat_laps: Size = 0,
-  found_chute_full: Bool = false,  // on this lap
+  found_chute_full: Bool = false,  // its own or a spare, on this lap
 }
 
 pub type Identity = unread | bound_for(chute: Size) | conflicting | unknown_chute

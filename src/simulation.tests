@@ -14,6 +14,12 @@ fn small(missed: MissPercent, seed: Int, chute_capacity: Int = 100, pack_ticks: 
   }
 }
 
+fn Setup.with_spares(self, spares: [Size?]) -> Setup {
+  carriers = machine.fewest_carriers(3, 5 + spares.size)
+  layout = Layout { ..@conditions.layout, spares, carriers }
+  Setup { ..self, conditions: Conditions { ..@conditions, layout } }
+}
+
 fn fates(run: Run) -> List<(Fate, Size)> { run.outcomes.map(each => (each.fate, each.repeat_laps)) }
 
 test "each kind of label has its own fate" {
@@ -49,6 +55,38 @@ test "a parcel is delivered on a later lap, once its chute has room" {
   parcels = List.filled(2, Parcel { length: 300, chute: 3 })
   done = run(small(0, 1, chute_capacity: 1, pack_ticks: 1000), parcels, 3600)
   expect fates(done) == [(:delivered(3), 0), (:delivered(3), 1)]
+}
+
+test "a parcel takes the first of its chutes with room, and the lower of a facing pair" {
+  // Chute 4 faces its first spare, and two more face each other beyond an idle one and chute 0's.
+  setup = small(0, 1, chute_capacity: 1, pack_ticks: 1_000_000).with_spares([4, none, 0, 4, 4])
+  length = each(300, 900)
+  done = run(setup, List.filled(5, Parcel { length, chute: 4 }), 1000)
+  expect fates(done) == [
+    (:delivered(4), 0),
+    (:delivered(5), 0),
+    (:delivered(8), 0),
+    (:delivered(9), 0),
+    (:rejected(:chute_full), 2),
+  ]
+  expect done.repeat_laps[Int(Problem.chute_full)] == 2
+}
+
+test "a label never names a spare, whether it's idle or not" {
+  parcels = [Parcel { length: 300, chute: 5 }, Parcel { length: 300, chute: 6 }]
+  done = run(small(0, 1).with_spares([0, none]), parcels, 1000)
+  expect fates(done) == [(:rejected(:unknown_chute), 0), (:rejected(:unknown_chute), 0)]
+}
+
+test "parcels from all the feeds at once get no more than the places of a chute and its spares" {
+  parcels = List.filled(12, Parcel { length: 300, chute: 3 })
+  setup = small(0, 1, chute_capacity: 3, pack_ticks: 1_000_000).with_spares([3, 3])
+  done = run(setup, parcels, 100_000)
+  for chute in [3, 5, 6] {
+    expect fates(done).count(fate => fate == (:delivered(chute), 0)) == 3
+  }
+
+  expect fates(done).count(fate => fate == (:rejected(:chute_full), 2)) == 3
 }
 
 test "with nothing in the way, every parcel is delivered on its first lap, at any steady speed" {
@@ -152,7 +190,9 @@ test "however many feeds there are, a parcel waits its turn and not for the back
   expect worst_overtaking(feeds, parcels) <= 3 * feeds + 2 * way_past_feeds
 }
 
-type Chute = Int where 0 <= it <= 5  // Chute 5 doesn't exist.
+type Chute = Int where 0 <= it <= 5  // No label can name chute 5, even if it's a spare.
+type Served = Int where 0 <= it <= 4
+type Spares = List<Served?> where it.size <= 6
 type Offered = List<(Length, Chute, Label)> where it.size <= 30
 type Ticks = Int where 0 <= it <= 3000
 type Capacity = Int where 1 <= it <= 3
@@ -160,6 +200,7 @@ type Capacity = Int where 1 <= it <= 3
 // The plant judges every order and landing, and `run` checks the accounts.
 test "no wave, speed change or missed reading makes the driver break a rule" (
   offered: Offered,
+  drawn_spares: Spares,
   speeds: [(Ticks, Speed); 3],
   first: CruisingSpeed,
   last: CruisingSpeed,
@@ -177,11 +218,15 @@ test "no wave, speed change or missed reading makes the driver break a rule" (
   changes.push(SpeedChange { tick, speed: last })
   parcels = offered.map(((length, chute, label)) => Parcel { length, chute, label })
   setup = Setup { ..small(missed, seed, capacity, pack_ticks), speed: first, changes }
-  done = run(setup, parcels, 100_000)
+  spares = if each(false, true) { drawn_spares.map(spare => spare.map(it => Size(it))) } else { [] }
+  done = run(setup.with_spares(spares), parcels, 100_000)
   for index, outcome in done.outcomes {
     parcel = parcels[index]
     match outcome.fate {
-      :delivered(chute) => expect chute == parcel.chute and parcel.label is :clear
+      :delivered(chute) => {
+        expect parcel.label is :clear
+        expect if chute < 5 { chute == parcel.chute } else { spares[chute - 5] == parcel.chute }
+      }
       :rejected(:conflicting) => expect parcel.label is :double
       :rejected(:unknown_chute) => expect parcel.chute == 5
       :rejected(_) => expect outcome.repeat_laps >= 2
