@@ -39,6 +39,21 @@ pub fn Run.delivered(self) -> Size { @outcomes.count(each => each.fate is :deliv
 
 pub fn Run.rejected(self) -> Size { @outcomes.count(each => each.fate is :rejected(_)) }
 
+// How many parcels went down each of the loop's customer chutes.
+pub fn Run.deliveries(self, chutes: Size) -> List<Size> {
+  claim result.size == chutes and result.sum() == @delivered()
+  claim every chute, count in result {
+    count == @outcomes.count(each => each.fate == :delivered(chute))
+  }
+
+  var counts = List.filled(chutes, Size(0))
+  for outcome in @outcomes {
+    if outcome.fate is :delivered(chute) { counts[chute] += 1 }
+  }
+
+  counts
+}
+
 pub fn Run.longest_wait(self) -> Size { @outcomes.max_by(each => each.wait)?.wait else 0 }
 
 // Runs until every parcel has landed in a chute. A breach or a wrong account is a bug in the

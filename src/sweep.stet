@@ -108,21 +108,29 @@ pub fn recommend(findings: [Finding]) -> (CruisingSpeed, Trial)? {
     .min_by(((speed, trial)) => (-trial.rate, speed))
 }
 
+// The packers of an ordinary chute and its spares.
+data Team { packers: Size = 0, deliveries: Size = 0 }
+
 // A short wave can pile up in the queue, on the loop or in the chutes, at a rate that the sorter
 // couldn't keep up. This says whether the feeds, the carriers or the busiest packer needed over 5%
-// more time for the wave than it took to arrive.
+// more time for the wave than it took to arrive. A chute's packer shares evenly with its spares'.
 fn is_flattered(setup: Setup, run: Run, rate: Rate) -> Bool {
   arriving = wave.arrival(run.outcomes.size, rate)
   allowed = arriving + arriving / 20
   carrying = run.carriers_loaded * machine.pitch / machine.travel_per_tick(setup.speed)
 
-  var deliveries = List.filled(setup.conditions.layout.chutes, 0)
-  for outcome in run.outcomes {
-    if outcome.fate is :delivered(chute) { deliveries[chute] += 1 }
+  layout = setup.conditions.layout
+  var teams = List.filled(layout.chutes, Team {})
+  for chute, count in run.deliveries(layout.all_chutes()) {
+    edit team = teams[layout.serves(chute) else continue]
+    team.packers += 1
+    team.deliveries += count
   }
 
   // This divides, since a long enough --pack-time would overflow a product.
-  is_packer_behind =
-    deliveries.any(count => count > 0 and setup.conditions.pack_ticks > allowed / count)
+  is_packer_behind = teams.any(team => {
+    team.deliveries > 0 and setup.conditions.pack_ticks > allowed * team.packers / team.deliveries
+  })
+
   arriving + run.longest_wait() > allowed or carrying > allowed or is_packer_behind
 }

@@ -133,6 +133,17 @@ test "a rate is flattered if the busiest packer needs a twentieth more time than
   expect is_flattered(small(pack_ticks), run, 3600) == (pack_ticks > 420)
 }
 
+test "a chute's packer and its spares' share their deliveries evenly, however those really fell" {
+  // The wave takes 1,000 ticks, and a twentieth more is 1,050. Chute 1 and its two spares get four
+  // parcels, or 4/3 each. Neither the idle spare nor chute 0's is on that team.
+  pack_ticks: Size = each(787, 788, 1 << 56)
+  layout = Layout { feeds: 2, chutes: 2, spares: [0, 1, 1, none], carriers: 40 }
+  conditions = Conditions { ..small(pack_ticks).conditions, layout }
+  chutes = each([0, 1, 1, 1, 1], [2, 1, 3, 3, 4], [0, 4, 4, 4, 4])
+  run = run_of(chutes.map(chute => Outcome { fate: :delivered(chute), repeat_laps: 0, wait: 0 }))
+  expect is_flattered(Setup { ..small(1), conditions }, run, 3600) == (pack_ticks > 787)
+}
+
 test "the warning is judged at the very rate that's found" {
   // At 200 an hour, a parcel arrives every 3,600 ticks, and a twentieth more is 3,780. At 199 or
   // 201, that's about 19 ticks more or less, so one of these would be judged wrongly.
