@@ -52,7 +52,8 @@ pub const warning = 3
 
 pub type FeedCount = Int where 1 <= it <= 64  // A feed's sensor is one bit of a 64-bit word.
 pub type ChuteCount = Int where 1 <= it <= max_chutes
-pub const max_chutes = 10_000
+pub type SpareCount = Int where 0 <= it < max_chutes
+pub const max_chutes = 10_000          // ordinary and spare together
 pub type Capacity = Int where it >= 1  // how many parcels a chute holds
 pub type CarrierCount = Int where 2 <= it <= 100_000
 

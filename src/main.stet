@@ -40,15 +40,19 @@ fn answer(given: Options, parcels: [Parcel]) -> Text {
 
   match given.command {
     :run(chosen) => {
-      run = simulation.run(given.setup(chosen), parcels, chosen.rate)
-      if chosen.ledger { report.ledger(run, parcels) } else { report.summary(run) }
+      run = simulation.run(given.setup(parcels, chosen), parcels, chosen.rate)
+      if chosen.ledger {
+        report.ledger(run, parcels, given.spares > 0)
+      } else {
+        report.summary(run)
+      }
     }
     :sweep(chosen) => {
       if parcels.is_empty() {
         fail Invalid { message: "a sweep needs at least one parcel" }
       }
 
-      setup = given.setup()
+      setup = given.setup(parcels)
       findings = sweep.search(setup, parcels, chosen.targets()) catch MissingChutes(missing) {
         fail Invalid { message: explain(missing, parcels.size) }
       }

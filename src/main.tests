@@ -131,6 +131,14 @@ test "an option that's out of range is refused, by name" with scenarios {
     ("--feeds 65", "--feeds"),
     ("--chute-size 0", "--chute-size"),
     ("{small} --carriers 28", "need at least 29 carriers"),
+    ("{small} --spares 1 --carriers 31", "need at least 32 carriers"),
+    ("--spares=-1", "--spares"),
+    ("--spares 9961", "--chutes and --spares"),
+    ("--spares 2 --give 1=0 --give 1=0", "--give names chute 1 twice"),
+    ("--spares 2 --give 0=1", "--give"),
+    ("--spares 2 --give 41=0", "--give names chute 41"),
+    ("--spares 2 --give 1=-1", "--give"),
+    ("--give 1=1", "--give comes to 1"),
   )
   with_tool(() => {
     result = run_command("run {arguments}")
@@ -139,7 +147,7 @@ test "an option that's out of range is refused, by name" with scenarios {
 }
 
 test "the help describes every option" with scenarios {
-  (command, count) = each(("run", 16), ("sweep", 14))
+  (command, count) = each(("run", 18), ("sweep", 16))
   with_tool(() => {
     help = run_command("{command} --help").stdout
     options = help.lines().filter(line => line.starts_with("  --"))
@@ -228,7 +236,7 @@ test "a run is given every option, in the simulation's units" with scenarios {
   with_tool(() => {
     command = "run {unusual} --speed 1.75 --rate 6100 --change 3s=0 --change 12s=2.9"
     expect run_command(command).stdout == report.summary(run)
-    expect run_command("{command} --ledger").stdout == report.ledger(run, unusual_wave())
+    expect run_command("{command} --ledger").stdout == report.ledger(run, unusual_wave(), false)
   })
 }
 
@@ -413,5 +421,80 @@ test "a sweep warns of 200 an hour for a packer who clears 180" with scenarios {
   with_tool(() => {
     command = "sweep --parcels 100 --chutes 1 --pack-time 20s --bad-labels 0 --missed 0"
     expect run_command(command) == CommandResult { stdout }
+  })
+}
+
+// Chute 1 gets both spares, and has room for three of its four parcels. Chute 3 is a spare.
+const busy_chute = "length_mm,chute,label\n300,1,\n300,1,\n900,1,\n300,1,\n300,2,\n300,3,\n"
+const two_spares = "--chutes 2 --spares 2 --chute-size 1 --pack-time 1h"
+
+const three_for_one = "length_mm,chute\n300,1\n300,1\n300,1\n"
+
+test "with spares, the ledger says which chute each parcel went down" with scenarios {
+  stdout = """
+    parcel,length_mm,chute,fate,reason,repeat_laps,wait_ms,delivered_to
+    1,300,1,rejected,chute full,2,1680,
+    2,300,1,delivered,,0,1560,4
+    3,900,1,delivered,,0,1860,3
+    4,300,1,delivered,,0,1600,1
+    5,300,2,delivered,,0,1760,2
+    6,300,3,rejected,no such chute,0,1640,
+
+    """
+  with_tool(() => {
+    expect run_on(busy_chute, "run {two_spares} --ledger") == CommandResult { stdout }
+  })
+}
+
+test "--give can't give more than --spares in all" with scenarios {
+  command = each("run", "sweep")
+  with_tool(() => {
+    result = run_on(three_for_one, "{command} --spares 2 --give 1=2 --give 7=1")
+    expect result.exit_code == 2 and result.stdout == "" and result.stderr.contains("--give")
+  })
+}
+
+test "no spares, and a gift of none, change nothing" with scenarios {
+  with_tool(() => {
+    command = "run {unusual} --ledger"
+    expect run_command("{command} --spares 0 --give 2=0") == run_command(command)
+  })
+}
+
+test "made-up parcels are the same with or without spares" with scenarios {
+  with_tool(() => {
+    waves = ["", "--spares 5"].map(spares => {
+      ledger = run_command("run {small} --parcels 30 --ledger {spares}").stdout
+      ledger.lines().map(line => line.split(',').list()[..3].join(","))
+    })
+
+    expect waves[0].size == 31 and waves[1] == waves[0]
+  })
+}
+
+test "a label with a spare's number counts toward a sweep's refusal" with scenarios {
+  with_tool(() => {
+    result = run_on("length_mm,chute\n300,1\n300,43\n300,2\n", "sweep --spares 4")
+    expect result.exit_code == 2 and result.stdout == ""
+    expect result.stderr.contains("names chutes up to 43")
+  })
+}
+
+test "a sweep uses the spares" with scenarios {
+  stdout = """
+      Speed  Parcels an hour  Repeat laps  Rejected  Carriers in use  Limited by
+    1.0 m/s            5,100            0     0.00%           16.67%  number of carriers
+    1.5 m/s            7,700            0     0.00%           16.00%  number of carriers
+    2.0 m/s           10,200            0     0.00%           16.00%  number of carriers
+    2.5 m/s           12,800            0     0.00%           14.29%  number of carriers
+    3.0 m/s           15,400            0     0.00%           14.29%  number of carriers
+
+    The loop can take 15,400 parcels an hour, at 3.0 m/s.
+    This wave is short enough to pile up, so a longer one may need a lower rate.
+
+    """
+  with_tool(() => {
+    command = "sweep --feeds 1 --chutes 1 --spares 2 --chute-size 1 --pack-time 1h"
+    expect run_on("length_mm,chute\n300,1\n300,1\n900,1\n", command) == CommandResult { stdout }
   })
 }

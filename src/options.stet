@@ -1,20 +1,24 @@
 // The command line, and how it maps to the simulation's units.
 import cli
-import ./machine { Capacity, ChuteCount, FeedCount, Layout }
+import ./machine { Capacity, ChuteCount, FeedCount, Layout, SpareCount }
 import ./plant { Conditions, MissPercent }
 import ./simulation { Setup, SpeedChange }
+import ./spares
 import ./sweep { Targets }
-import ./wave { Percent, Rate }
+import ./wave { Parcel, Percent, Rate }
 
 // Simulates a loop of cross-belt carriers, and its driver, to find how hard the loop can be run.
 pub data Options {
   command: Command,
-  manifest: cli.File?,              // sort the parcels in this CSV file, in place of made-up ones
-  parcels: Size = 20_000,           // how many parcels to make up
-  long: Percent = 15,               // the percentage of them that need two carriers
-  bad_labels: Percent = 1,          // the percentage with a damaged or a second label
-  feeds: FeedCount = 6,             // how many feed belts there are
-  chutes: ChuteCount = 40,          // how many customer chutes there are
+  manifest: cli.File?,      // sort the parcels in this CSV file, in place of made-up ones
+  parcels: Size = 20_000,   // how many parcels to make up
+  long: Percent = 15,       // the percentage of them that need two carriers
+  bad_labels: Percent = 1,  // the percentage with a damaged or a second label
+  feeds: FeedCount = 6,     // how many feed belts there are
+  chutes: ChuteCount = 40,  // how many customer chutes there are
+  spares: SpareCount = 0,   // how many more there are, each to relieve one of those
+  // give this chute exactly this many spares, as in 45=3. The rest go to the busiest
+  give: List<(ChuteCount, SpareCount)> = [],
   carriers: machine.CarrierCount?,  // the loop's length, if it's more than the stations need
   chute_size: Capacity = 20,        // how many parcels a chute holds
   pack_time: Duration = 10s,        // how long a chute's packer takes over a parcel
@@ -27,6 +31,7 @@ pub Options is cli.Cli {
   command as "COMMAND",
   long as "--long PERCENT",
   bad_labels as "--bad-labels PERCENT",
+  give as "--give CHUTE=COUNT",
   missed as "--missed PERCENT"
 }
 
@@ -65,23 +70,57 @@ pub type CruisingSpeed = MetersPerSecond where 0.5 <= it <= 3
 
 pub data Invalid { message: LogLine }
 
-fn Options.conditions(self) -> Conditions {
-  fewest = machine.fewest_carriers(@feeds, @chutes)
+// How many spares --give asks for, for each ordinary chute. It's none for one that isn't named.
+fn Options.given_spares(self) -> List<Size?> {
+  var given = List<Size?>.filled(@chutes, none)
+  for (number, count) in @give {
+    if number > @chutes {
+      fail Invalid { message: "--give names chute {number}, but --chutes is {@chutes}" }
+    }
+
+    if given[number - 1] is not none {
+      fail Invalid { message: "--give names chute {number} twice" }
+    }
+
+    given[number - 1] = count
+  }
+
+  total = given.sum(count => count else 0)
+  if total > @spares {
+    fail Invalid { message: "--give comes to {total} in all, but --spares is {@spares}" }
+  }
+
+  given
+}
+
+fn Options.conditions(self, parcels: [Parcel]) -> Conditions {
+  all_chutes = ChuteCount.of(@chutes + @spares)
+    else fail Invalid { message: "--chutes and --spares can come to at most {machine.max_chutes}" }
+
+  fewest = machine.fewest_carriers(@feeds, all_chutes)
   carriers = @carriers else fewest
   if carriers < fewest {
     fail Invalid { message: "these feeds and chutes need at least {fewest} carriers" }
   }
 
-  layout = Layout { feeds: @feeds, chutes: @chutes, carriers, chute_capacity: @chute_size }
+  layout = Layout {
+    feeds: @feeds,
+    chutes: @chutes,
+    spares: spares.assign(@spares, @given_spares(), parcels),
+    carriers,
+    chute_capacity: @chute_size,
+  }
+
   Conditions { layout, missed: @missed, seed: @seed, pack_ticks: ticks(@pack_time) }
 }
 
-pub fn Options.setup(self, run: RunOptions = RunOptions {}) -> Setup {
+pub fn Options.setup(self, parcels: [Parcel], run: RunOptions = RunOptions {}) -> Setup {
   // The run gets each of these as it was given, however large it is.
   claim if succeeds {
     layout = result.conditions.layout
     layout.feeds == @feeds
       and layout.chutes == @chutes
+      and layout.spares.size == @spares
       and layout.chute_capacity == @chute_size
       and (@carriers is none or layout.carriers == @carriers)
   }
@@ -102,7 +141,7 @@ pub fn Options.setup(self, run: RunOptions = RunOptions {}) -> Setup {
   }
 
   Setup {
-    conditions: @conditions(),
+    conditions: @conditions(parcels),
     speed: run.speed.units,
     changes,
     max_repeat_laps: @repeat_laps,

@@ -5,7 +5,7 @@ test "a run gets its speed changes in order of time, however they're given" (
 ) {
   change = given.map(((micros, speed)) => (1us * micros, Speed(speed)))
   run = RunOptions { change }
-  setup = Options { command: :run(run), manifest: none, carriers: none }.setup(run)
+  setup = Options { command: :run(run), manifest: none, carriers: none }.setup([], run)
 
   // A change comes after the earlier ones, and after those for the same time that were given first.
   expect setup.changes.size == given.size

@@ -34,8 +34,9 @@ pub fn summary(run: Run) -> Text {
 }
 
 // No cell can hold a comma or a quote, so none needs quoting.
-pub fn ledger(run: Run, parcels: [Parcel]) -> Text {
-  var text = "parcel,length_mm,chute,fate,reason,repeat_laps,wait_ms\n"
+pub fn ledger(run: Run, parcels: [Parcel], has_spares: Bool) -> Text {
+  var text = "parcel,length_mm,chute,fate,reason,repeat_laps,wait_ms"
+  text.add(if has_spares { ",delivered_to\n" } else { "\n" })
   for index, outcome in run.outcomes {
     text.add("{index + 1},{parcels[index].length},{parcels[index].chute + 1},")
     match outcome.fate {
@@ -43,7 +44,12 @@ pub fn ledger(run: Run, parcels: [Parcel]) -> Text {
       :rejected(problem) => text.add("rejected,{problem.text}")
     }
 
-    text.add(",{outcome.repeat_laps},{outcome.wait * tick_ms}\n")
+    text.add(",{outcome.repeat_laps},{outcome.wait * tick_ms}")
+    if has_spares {
+      text.add(if outcome.fate is :delivered(chute) { ",{chute + 1}" } else { "," })
+    }
+
+    text.push('\n')
   }
 
   text
