@@ -5,7 +5,7 @@ import ./machine { Capacity, ChuteCount }
 
 // `packed` is the latest reading of the packer's counter. If one is missed, the chute looks fuller
 // than it is, and never emptier.
-pub data Tally { booked: Size = 0, packed: Size = 0 }
+pub data Tally { booked: Size = 0, packed: Size = 0, turned_away: Size = 0 }
 
 pub type Chutes { pub readonly tallies: List<Tally>, pub readonly capacity: Capacity }
 
@@ -19,6 +19,7 @@ pub fn Chutes.book(edit self, chute: Size) -> Bool {
   claim @tallies.size == (old @tallies).size and @capacity == old @capacity
   claim result == (old @tallies[chute].booked - @tallies[chute].packed < @capacity)
   claim @tallies[chute].booked == old @tallies[chute].booked + Int(result)
+  claim @tallies[chute].turned_away == old @tallies[chute].turned_away + Int(not result)
   claim @tallies[chute].packed == old @tallies[chute].packed
     or any Hardware.count_packed(asked) returned reading {
       asked == chute and reading == @tallies[chute].packed
@@ -28,7 +29,11 @@ pub fn Chutes.book(edit self, chute: Size) -> Bool {
 
   edit tally = @tallies[chute]
   if Hardware.count_packed(chute) is some(packed) { tally.packed = packed }
-  if tally.booked - tally.packed >= @capacity { return false }
+  if tally.booked - tally.packed >= @capacity {
+    tally.turned_away += 1
+    return false
+  }
+
   tally.booked += 1
   true
 }

@@ -13,4 +13,6 @@ test "a missed reading doesn't free a place, and the next one catches up" {
     Hardware.count_packed.answer_next(reading)
     expect chutes.book(1) == has_room
   }
+
+  expect chutes.tallies.map(tally => tally.turned_away) == [0, 3]
 }

@@ -89,6 +89,9 @@ pub fn Driver.new(layout: Layout, speed: Speed, max_repeat_laps: Size) -> Driver
   }
 }
 
+// How many times each customer chute has been tried for a parcel, and has counted as full.
+pub fn Driver.turned_away(self) -> List<Size> { @chutes.tallies.map(tally => tally.turned_away) }
+
 pub fn Driver.request_speed(edit self, speed: Speed) {
   // The orders that are on their way stay right.
   claim every ticks in 0..motion.horizon { @plan.covered(ticks) == (old @plan).covered(ticks) }

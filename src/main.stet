@@ -40,9 +40,12 @@ fn answer(given: Options, parcels: [Parcel]) -> Text {
 
   match given.command {
     :run(chosen) => {
-      run = simulation.run(given.setup(parcels, chosen), parcels, chosen.rate)
+      setup = given.setup(parcels, chosen)
+      run = simulation.run(setup, parcels, chosen.rate)
       if chosen.ledger {
         report.ledger(run, parcels, given.spares > 0)
+      } else if chosen.by_chute {
+        report.by_chute(run, parcels, setup.conditions.layout)
       } else {
         report.summary(run)
       }

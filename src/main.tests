@@ -139,6 +139,7 @@ test "an option that's out of range is refused, by name" with scenarios {
     ("--spares 2 --give 41=0", "--give names chute 41"),
     ("--spares 2 --give 1=-1", "--give"),
     ("--give 1=1", "--give comes to 1"),
+    ("--ledger --by-chute", "--ledger and --by-chute"),
   )
   with_tool(() => {
     result = run_command("run {arguments}")
@@ -147,7 +148,7 @@ test "an option that's out of range is refused, by name" with scenarios {
 }
 
 test "the help describes every option" with scenarios {
-  (command, count) = each(("run", 18), ("sweep", 16))
+  (command, count) = each(("run", 19), ("sweep", 16))
   with_tool(() => {
     help = run_command("{command} --help").stdout
     options = help.lines().filter(line => line.starts_with("  --"))
@@ -165,7 +166,7 @@ test "the help describes every option" with scenarios {
 
 // The first number in the row with this title.
 fn figure(output: Str, title: Str) -> Int {
-  words = row(output, title).trim_prefix(title).words().list()
+  words = row(output, title).trim_prefix(title.trim()).words().list()
   words[0].replace(",", "").to_int() else panic("the row has no number")
 }
 
@@ -496,5 +497,119 @@ test "a sweep uses the spares" with scenarios {
   with_tool(() => {
     command = "sweep --feeds 1 --chutes 1 --spares 2 --chute-size 1 --pack-time 1h"
     expect run_on("length_mm,chute\n300,1\n300,1\n900,1\n", command) == CommandResult { stdout }
+  })
+}
+
+test "--by-chute has a row for each chute and each spare" with scenarios {
+  stdout = """
+    chute,serves,delivered,turned_away,rejected_full
+    1,1,1,5,1
+    2,2,1,0,0
+    3,1,1,4,0
+    4,1,1,3,0
+
+    """
+  with_tool(() => {
+    expect run_on(busy_chute, "run {two_spares} --by-chute") == CommandResult { stdout }
+  })
+}
+
+test "the spares that aren't given go by clear labels, and to the lowest in a tie" with scenarios {
+  text = "length_mm,chute,label\n"
+    + "300,4,\n".repeat(9)
+    + "300,3,\n".repeat(4)
+    + "300,2,damaged\n".repeat(4)
+    + "300,2,\n300,1,\n300,1,\n"
+  stdout = """
+    chute,serves,delivered,turned_away,rejected_full
+    1,1,2,0,0
+    2,2,1,0,0
+    3,3,4,0,0
+    4,4,5,4,0
+    5,1,0,0,0
+    6,3,0,0,0
+    7,4,4,0,0
+
+    """
+  with_tool(() => {
+    command = "run --chutes 4 --spares 3 --give 4=1 --chute-size 5 --pack-time 1h --by-chute"
+    expect run_on(text, command) == CommandResult { stdout }
+  })
+}
+
+test "a spare stays idle if the only busy chute is given none" with scenarios {
+  stdout = """
+    chute,serves,delivered,turned_away,rejected_full
+    1,1,1,4,2
+    2,2,0,0,0
+    3,3,0,0,0
+    4,3,0,0,0
+    5,,0,0,0
+
+    """
+  with_tool(() => {
+    loop_options = "--chutes 3 --spares 2 --give 1=0 --give 3=1 --chute-size 1 --pack-time 1h"
+    expect run_on(three_for_one, "run {loop_options} --repeat-laps 1 --by-chute")
+      == CommandResult { stdout }
+  })
+}
+
+test "--by-chute works without spares" with scenarios {
+  with_tool(() => {
+    expect run_on(busy_chute, "run --chutes 2 --chute-size 1 --pack-time 1h --by-chute").stdout
+      == "chute,serves,delivered,turned_away,rejected_full\n1,1,1,9,3\n2,2,1,0,0\n"
+  })
+}
+
+// The cells of each row below the heading.
+fn cells(output: Str) -> List<List<Text>> {
+  output.lines()[1..].map(line => line.split(',').map(cell => copy cell))
+}
+
+fn number(cell: Str) -> Int { cell.to_int() else panic("the cell has no number") }
+
+type Few = Int where 0 <= it <= 5
+
+test "the rows by chute agree with the ledger and the summary" (
+  more_chutes: Few,
+  more_spares: Few,
+  pack_tens: Few,
+  misses: Bool,
+  seed: u16,
+) with scenarios {
+  (chutes, spares) = (1 + more_chutes, 1 + more_spares)
+  command = "run --parcels 30 --bad-labels 10 --feeds 2 --chutes {chutes} --spares {spares}"
+    + " --give 1={spares / 2} --chute-size 2 --pack-time {10 * pack_tens}s --seed {seed}"
+    + if misses { " --missed 40" } else { " --missed 0" }
+  with_tool(() => {
+    summary = run_command(command).stdout
+    ledger = cells(run_command("{command} --ledger").stdout)
+    rows = cells(run_command("{command} --by-chute").stdout)
+    expect rows.map(each => number(each[0])) == List.filled_by(chutes + spares, index => index + 1)
+    expect rows.sum(each => number(each[2])) == figure(summary, "Delivered")
+
+    // The summary has no row for a reason that no parcel was rejected for.
+    rejects = summary.cut_text("Repeat laps").0
+    full = if rejects.contains("chute full") { figure(rejects, "  chute full") } else { 0 }
+    expect rows.sum(each => number(each[4])) == full
+
+    for each_row in rows {
+      [chute, serves, delivered, turned_away, rejected_full] = each_row else panic("five cells")
+      taken = ledger.filter(parcel => parcel[7] == chute)
+      expect number(delivered) == taken.size and taken.all(parcel => parcel[2] == serves)
+      expect number(rejected_full)
+        == ledger.count(parcel => parcel[2] == chute and parcel[4] == "chute full")
+
+      // With nothing missed, a chute turns away each of its parcels each time that it goes by.
+      passes = ledger.filter(parcel => parcel[2] == serves).sum(parcel => {
+        if parcel[3] == "delivered" {
+          number(parcel[5]) + Int(number(parcel[7]) > number(chute))
+        } else {
+          Int(misses or parcel[4] == "chute full") * (number(parcel[5]) + 1)
+        }
+      })
+
+      expect if misses { number(turned_away) <= passes } else { number(turned_away) == passes }
+    }
   })
 }

@@ -43,9 +43,10 @@ pub data RunOptions {
   rate: Rate = 9000,           // how many parcels arrive in an hour
   speed: CruisingSpeed = 2.5,  // the loop's speed, in meters a second
   ledger: Bool = false,        // print a CSV row for each parcel, in place of the summary
+  by_chute: Bool = false,      // print a CSV row for each chute, in place of the summary
   // ask for a new speed at this time, as in 90s=1.2. 0 stops the loop
   change: List<(Duration, Speed)> = [],
-}
+} where not (ledger and by_chute), "--ledger and --by-chute can't be used together"
 
 pub RunOptions is cli.Cli { speed as "--speed M/S", change as "--change TIME=M/S" }
 

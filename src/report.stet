@@ -1,6 +1,6 @@
 // Puts a run's results into words.
 import unicode
-import ./machine { tick_ms, ticks_per_second }
+import ./machine { Layout, tick_ms, ticks_per_second }
 import ./parcel { Problem }
 import ./simulation { Run }
 import ./sweep { Finding }
@@ -50,6 +50,19 @@ pub fn ledger(run: Run, parcels: [Parcel], has_spares: Bool) -> Text {
     }
 
     text.push('\n')
+  }
+
+  text
+}
+
+pub fn by_chute(run: Run, parcels: [Parcel], layout: Layout) -> Text {
+  delivered = run.deliveries(layout.all_chutes())
+  rejected_full = run.rejected_full(parcels, layout.all_chutes())
+  var text = "chute,serves,delivered,turned_away,rejected_full\n"
+  for chute in 0..layout.all_chutes() {
+    text.add("{chute + 1},")
+    if layout.serves(chute) is some(served) { text.add("{served + 1}") }
+    text.add(",{delivered[chute]},{run.turned_away[chute]},{rejected_full[chute]}\n")
   }
 
   text

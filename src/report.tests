@@ -8,6 +8,7 @@ test "a summary, worked by hand" {
       Outcome { fate: :rejected(:no_read), repeat_laps: 2, wait: 300 },
     ],
     repeat_laps: [1, 2, 0, 0, 0, 0],
+    turned_away: [1, 0],
     ticks: 1_440_000,
     carriers_loaded: 6,
     carriers_passed: 48,

@@ -30,6 +30,7 @@ pub data Outcome {
 pub data Run {
   outcomes: List<Outcome>,  // in the order of the wave
   repeat_laps: List<Size>,  // by Problem
+  turned_away: List<Size>,  // by customer chute
   ticks: Size,
   carriers_passed: Size,  // how many times a carrier left the last feed
   carriers_loaded: Size,  // how many of those times it had a parcel
@@ -49,6 +50,25 @@ pub fn Run.deliveries(self, chutes: Size) -> List<Size> {
   var counts = List.filled(chutes, Size(0))
   for outcome in @outcomes {
     if outcome.fate is :delivered(chute) { counts[chute] += 1 }
+  }
+
+  counts
+}
+
+// How many of the parcels that are labeled for each chute were rejected as "chute full".
+pub fn Run.rejected_full(self, parcels: [Parcel], chutes: Size) -> List<Size> {
+  require parcels.size == @outcomes.size
+  claim result.size == chutes
+  claim result.sum() == @outcomes.count(each => each.fate == :rejected(:chute_full))
+  claim every chute, count in result {
+    count == range_list(0, parcels.size).count(index => {
+      parcels[index].chute == chute and @outcomes[index].fate == :rejected(:chute_full)
+    })
+  }
+
+  var counts = List.filled(chutes, Size(0))
+  for index, outcome in @outcomes {
+    if outcome.fate == :rejected(:chute_full) { counts[parcels[index].chute] += 1 }
   }
 
   counts
@@ -119,6 +139,7 @@ pub fn run_unless(
   Run {
     outcomes,
     repeat_laps: ledger.repeat_laps,
+    turned_away: driver.turned_away(),
     ticks: plant.now,
     carriers_passed,
     carriers_loaded,

@@ -87,7 +87,14 @@ test "the lowest rate is found if it's the only one that a packer can keep up wi
 }
 
 fn run_of(outcomes: [Outcome]) -> Run {
-  Run { outcomes, repeat_laps: [], ticks: 1, carriers_passed: 1, carriers_loaded: 1 }
+  Run {
+    outcomes,
+    repeat_laps: [],
+    turned_away: [],
+    ticks: 1,
+    carriers_passed: 1,
+    carriers_loaded: 1,
+  }
 }
 
 test "a target can be met exactly, and a bad label doesn't count against it" {
