@@ -417,6 +417,7 @@ test "a sweep warns of 200 an hour for a packer who clears 180" with scenarios {
 
     The loop can take 200 parcels an hour, at 1.0 m/s.
     This wave is short enough to pile up, so a longer one may need a lower rate.
+    Above that rate, chute 1 overflows most.
 
     """
   with_tool(() => {
@@ -611,5 +612,25 @@ test "the rows by chute agree with the ledger and the summary" (
 
       expect if misses { number(turned_away) <= passes } else { number(turned_away) == passes }
     }
+  })
+}
+
+test "a sweep names the chute that overflows most, which needn't be the busiest" with scenarios {
+  text = "length_mm,chute\n300,1\n300,3\n300,3\n300,1\n300,2\n300,2\n300,1\n300,4\n300,1\n"
+  stdout = """
+      Speed  Parcels an hour  Repeat laps  Rejected  Carriers in use  Limited by
+    1.0 m/s              200            0     0.00%            3.86%  rejects
+    1.5 m/s              200            0     0.00%            2.67%  rejects
+    2.0 m/s              200            0     0.00%            2.05%  rejects
+    2.5 m/s              200            0     0.00%            1.65%  rejects
+    3.0 m/s              300            0     0.00%            2.04%  rejects
+
+    The loop can take 300 parcels an hour, at 3.0 m/s.
+    Above that rate, chute 2 overflows most.
+
+    """
+  with_tool(() => {
+    command = "sweep --chutes 4 --chute-size 1 --pack-time 10s --repeat-laps 0"
+    expect run_on(text, command) == CommandResult { stdout }
   })
 }

@@ -88,15 +88,24 @@ pub fn capacity(findings: [Finding]) -> Text {
     rows.push([speed_text(finding.speed)] + figures + [finding.limit.text])
   }
 
-  verdict = if sweep.recommend(findings) is some((speed, trial)) {
-    caution = "\nThis wave is short enough to pile up, so a longer one may need a lower rate."
-    "The loop can take {trial.rate.with_commas()} parcels an hour, at {speed_text(speed)}."
-      + if trial.is_flattered { caution } else { "" }
-  } else {
-    "No rate that was tried meets the targets."
+  unicode.format_table(rows, [:right, :right, :right, :right, :right]) + "\n" + verdict(findings)
+}
+
+fn verdict(findings: [Finding]) -> Text {
+  (finding, trial) =
+    sweep.recommend(findings) else return "No rate that was tried meets the targets.\n"
+
+  speed = speed_text(finding.speed)
+  var text = "The loop can take {trial.rate.with_commas()} parcels an hour, at {speed}.\n"
+  if trial.is_flattered {
+    text.add("This wave is short enough to pile up, so a longer one may need a lower rate.\n")
   }
 
-  "{unicode.format_table(rows, [:right, :right, :right, :right, :right])}\n{verdict}\n"
+  if finding.overflowing is some(chute) {
+    text.add("Above that rate, chute {chute + 1} overflows most.\n")
+  }
+
+  text
 }
 
 fn speed_text(speed: Int) -> Text { "{(F64(speed) / 1000.0).to_fixed(1)} m/s" }

@@ -1,4 +1,5 @@
 import ./simulation { Outcome }
+import ./sweep { Trial }
 
 test "a summary, worked by hand" {
   run = Run {
@@ -30,4 +31,25 @@ test "a summary, worked by hand" {
     Longest wait        0:01:01
 
     """
+}
+
+test "only the recommended speed's overflowing chute is named" {
+  run = Run {
+    outcomes: [],
+    repeat_laps: [],
+    turned_away: [],
+    ticks: 1,
+    carriers_loaded: 0,
+    carriers_passed: 1,
+  }
+
+  trial = Trial { rate: 100, run, is_flattered: false }
+  failed = Finding { speed: 1000, best: none, limit: :rejects, overflowing: 1 }
+  worse = Finding { speed: 3000, best: trial, limit: :rejects, overflowing: 2 }
+  better = Finding { speed: 2000, best: Trial { ..trial, rate: 200 }, limit: :rejects }
+  advice = "The loop can take 200 parcels an hour, at 2.0 m/s.\n"
+  expect verdict([failed]) == "No rate that was tried meets the targets.\n"
+  expect verdict([failed, better, worse]) == advice
+  expect verdict([failed, Finding { ..better, overflowing: 44 }, worse])
+    == "{advice}Above that rate, chute 45 overflows most.\n"
 }

@@ -24,8 +24,9 @@ pub data Trial { rate: Rate, run: Run, is_flattered: Bool }
 
 pub data Finding {
   speed: CruisingSpeed,
-  best: Trial?,  // none if even the lowest rate misses a target
-  limit: Limit,  // what rules out the next rate up
+  best: Trial?,               // none if even the lowest rate misses a target
+  limit: Limit,               // what rules out the next rate up
+  overflowing: Size? = none,  // if that's rejects, the chute that overflows most at that rate
 }
 
 pub data MissingChutes {
@@ -56,17 +57,36 @@ fn search_speed(setup: Setup, parcels: [Parcel], targets: Targets) -> Finding {
   top = setup.speed * machine.mm * 3600 / machine.pitch / rate_step
   best = best_trial(setup, parcels, targets, top)
 
-  // The next rate up is run to its end, since it may miss both targets.
   next_rate = (best?.rate else 0) + rate_step
-  limit: Limit = if next_rate > top * rate_step {
-    :carriers
-  } else {
-    run = simulation.run(setup, parcels, next_rate)
-    missed_target(run, parcels, setup.conditions.layout.chutes, targets)
-      else panic("a run is only given up once it has missed a target")
+  if next_rate > top * rate_step {
+    return Finding { speed: setup.speed, best, limit: :carriers }
   }
 
-  Finding { speed: setup.speed, best, limit }
+  // The next rate up is run to its end, since it may miss both targets.
+  run = simulation.run(setup, parcels, next_rate)
+  chutes = setup.conditions.layout.chutes
+  limit = missed_target(run, parcels, chutes, targets)
+    else panic("a run is only given up once it has missed a target")
+  overflowing = if limit is :rejects {
+    overflows_most(run.rejected_full(parcels, chutes))
+  } else {
+    none
+  }
+
+  Finding { speed: setup.speed, best, limit, overflowing }
+}
+
+// The chute with the most parcels rejected as "chute full", and the lowest in a tie.
+fn overflows_most(rejected_full: [Size]) -> Size? {
+  claim (result is none) == rejected_full.all(count => count == 0)
+  claim if result is some(worst) {
+    worst < rejected_full.size and every chute, count in rejected_full {
+      count < rejected_full[worst] or count == rejected_full[worst] and worst <= chute
+    }
+  }
+
+  worst = try rejected_full.find_max_by(count => count)
+  if rejected_full[worst] > 0 { worst } else { none }
 }
 
 fn best_trial(setup: Setup, parcels: [Parcel], targets: Targets, top: Int) -> Trial? {
@@ -102,10 +122,10 @@ fn missed_target(run: Run, parcels: [Parcel], chutes: Int, targets: Targets) -> 
 }
 
 // The speed that takes the highest rate, and the slowest one if there's a tie.
-pub fn recommend(findings: [Finding]) -> (CruisingSpeed, Trial)? {
+pub fn recommend(findings: [Finding]) -> (Finding, Trial)? {
   findings
-    .filter_map(finding => finding.best.map(trial => (finding.speed, trial)))
-    .min_by(((speed, trial)) => (-trial.rate, speed))
+    .filter_map(finding => finding.best.map(trial => (finding, trial)))
+    .min_by(((finding, trial)) => (-trial.rate, finding.speed))
 }
 
 // The packers of an ordinary chute and its spares.

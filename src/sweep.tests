@@ -26,6 +26,15 @@ test "the rate that's found meets the targets, and the next one doesn't" {
   expect if limit is :queue { next.longest_wait() > 1000 } else { next.rejected() > 0 }
 }
 
+test "no chute is named if the queue is the limit, even though one overflows" {
+  parcels = List.filled(40, Parcel { length: 300, chute: 1 })
+  finding = search_speed(small(1000), parcels, Targets { max_wait: 500, max_rejects: 100 })
+  best = finding.best else panic("some rate is slow enough")
+  next = simulation.run(small(1000), parcels, best.rate + 100)
+  expect next.outcomes.any(each => each.fate == :rejected(:chute_full))
+  expect finding.limit == :queue and finding.overflowing is none
+}
+
 type Ticks = Int where 0 <= it <= 4000
 type Missed = MissPercent where it <= 30
 type Share = Percent where it <= 30
@@ -47,9 +56,19 @@ test "the rate that's found is the highest that meets the targets, whatever chan
   // At this speed, 5,142 carriers pass in an hour.
   found_rate = finding.best?.rate else 0
   for rate in max(found_rate, 100)..=5100 by 100 {
-    limit = missed_target(simulation.run(setup, parcels, rate), parcels, 2, targets)
+    run = simulation.run(setup, parcels, rate)
+    limit = missed_target(run, parcels, 2, targets)
     expect (limit is none) == (rate == found_rate)
-    if rate == found_rate + 100 { expect limit == finding.limit }
+    if rate == found_rate + 100 {
+      var full = [0, 0]
+      for index, outcome in run.outcomes {
+        if outcome.fate == :rejected(:chute_full) { full[parcels[index].chute] += 1 }
+      }
+
+      is_named = limit == :rejects and full != [0, 0]
+      expect limit == finding.limit
+      expect finding.overflowing == if is_named { Size(Int(full[1] > full[0])) } else { none }
+    }
   }
 }
 
@@ -114,7 +133,7 @@ fn found(speed: CruisingSpeed, rate: Rate?) -> Finding {
 
 test "of the speeds that take the most, the slowest is recommended" {
   findings = [found(1000, 400), found(3000, 500), found(2000, 500), found(2500, none)]
-  expect recommend(findings) is some((speed, trial)) and speed == 2000 and trial.rate == 500
+  expect recommend(findings) is some((chosen, trial)) and chosen.speed == 2000 and trial.rate == 500
   expect recommend([found(1000, none)]) is none
 }
 
