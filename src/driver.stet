@@ -36,14 +36,14 @@ spec fn belongs_in(layout: Layout, status: Status, chute: Int) -> Bool {
 
 // Whether the parcel here has been recentered, and belongs in the chute on this side.
 spec fn is_at_own_chute(layout: Layout, ring: Ring, transmitter: Size, side: Side) -> Bool {
+  pair = (transmitter - layout.chute_transmitter(0)) / machine.chute_spacing
+  chute = 2 * pair + Int(side is :right)
   transmitter < ring.slots.size
     and ring.load_at(transmitter) is some(load)
     and load.status.is_centered
-    and any chute in 0..layout.all_chutes() {
-      belongs_in(layout, load.status, chute)
-        and layout.chute_transmitter(chute) == transmitter
-        and machine.chute_side(chute) == side
-    }
+    and belongs_in(layout, load.status, chute)
+    and layout.chute_transmitter(chute) == transmitter
+    and machine.chute_side(chute) == side
 }
 
 // Whether this order fires a parcel at the chute that its fate names.
