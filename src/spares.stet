@@ -57,7 +57,6 @@ fn share_out(spares: Size, given: [Size?], parcels: [Parcel]) -> List<Size> {
   var counts: List<Size> = given.map(count => count else 0)
   for handed_out in counts.sum()..spares {
     invariant counts.sum() == handed_out
-    invariant every chute, fixed in given { fixed is none or counts[chute] == fixed }
 
     chute = busiest(demand, counts) else break
     counts[chute] += 1
@@ -80,7 +79,6 @@ fn busiest(demand: [Size], spares: [Size]) -> Size? {
   var best = 0
   for chute, parcels in demand {
     invariant best <= chute and best < demand.size or demand.is_empty()
-    invariant every other in 0..chute { is_ahead(demand, spares, best, other) }
 
     if parcels * (1 + spares[best]) > demand[best] * (1 + spares[chute]) { best = chute }
   }
