@@ -26,6 +26,9 @@ changes=$(awk 'BEGIN {
 }')
 sort_parcels 10000 --long 50 --missed 30 $changes
 
+# The same, with spares that are often full.
+sort_parcels 10000 --long 50 --missed 30 --chutes 5 --spares 12 --give 5=3 --chute-size 1 $changes
+
 # Ten hours at a millimeter a second, where a tick's travel is only 5 micrometers.
 sort_parcels 200 --missed 50 --seed 4 --change 20s=0.001 --change 10h=2.5
 
