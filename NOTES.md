@@ -15,7 +15,7 @@ None.
 9. A column that the sorter ignores never changes what becomes of a parcel, and is never ignored in silence if it has a heading.
 10. A spare only ever takes parcels labeled for the one chute that it serves, and an idle one takes none. It's a customer chute, so rule 3 covers it.
 11. The reports agree: each chute's `delivered` is what really went down it, and `delivered` and `rejected_full` add up to the summary's figures.
-12. Without `--spares`, `--give` or `--by-chute`, spares change nothing that a run or a sweep prints. A sweep's line about the chute that overflows most is the only addition.
+12. Without `--spares`, `--give` or `--by-chute`, a run or a sweep prints what it did before there were spares, but for the sweep's line about the chute that overflows most.
 
 ## Other rules
 - The loop runs up to 1% faster or slower than it's told to, and never by more, even at a crawl.

@@ -16,8 +16,9 @@ Build it with `stet build -o tmp/sorter`. `tmp/sorter --help` lists the options 
     3.0 m/s            9,200        1,138     1.50%           72.21%  rejects
 
     The loop can take 9,200 parcels an hour, at 3.0 m/s.
+    Above that rate, chute 29 overflows most.
 
-A short wave can pile up in the queue, on the loop or in the chutes, at a rate that couldn't be kept up. The sweep warns of that if the feeds, the carriers or the busiest packer needed over 5% more time than the wave took to arrive. To find the rate that lasts, give it more parcels.
+A short wave can pile up in the queue, on the loop or in the chutes, at a rate that couldn't be kept up. The sweep warns of that if the feeds, the carriers or the busiest packer needed over 5% more time than the wave took to arrive. A chute's packer and those of its spares count as a team, sharing their deliveries evenly. To find the rate that lasts, give it more parcels.
 
 A sweep refuses a manifest in which more than `--max-rejects` percent of the parcels name a chute above `--chutes`, whatever their labels. It says how many do, and the highest chute that's named. `run` just rejects those parcels.
 
@@ -58,12 +59,49 @@ A second `length_mm`, `chute` or `label` column is refused. Other columns are ig
 
 A million parcels take about 3 seconds and 120 MB to run. The exit code is 2 for a wrong option or manifest.
 
+## Finding a busy chute, and relieving it
+This wave has 20,000 parcels for 48 chutes, and 14% of them are for chute 45.
+
+    $ awk 'BEGIN { print "length_mm,chute"; for (i = 0; i < 20000; i++) print "300," (i % 8 ? 1 + i % 47 : 45) }' > tmp/busy.csv
+    $ tmp/sorter sweep --manifest tmp/busy.csv --chutes 48 | tail -n 2
+    The loop can take 2,600 parcels an hour, at 1.0 m/s.
+    Above that rate, chute 45 overflows most.
+
+A sweep ends with that line when rejects limit the speed that it recommends, and the next rate up rejects any parcel as "chute full". To see every chute at the rate that you want, use `run --by-chute`. It prints CSV in place of the summary, and can't be used with `--ledger`.
+
+    $ tmp/sorter run --manifest tmp/busy.csv --chutes 48 --rate 10500 --by-chute | sed -n '1p;45,47p'
+    chute,serves,delivered,turned_away,rejected_full
+    44,44,372,0,0
+    45,45,734,7035,2138
+    46,46,372,0,0
+
+`turned_away` counts each time that the chute was tried for a parcel and counted as full. `rejected_full` counts the parcels labeled for it that were rejected as "chute full", so it's 0 for a spare.
+
+`--spares` adds chutes to the loop, each with its own packer, numbered on from `--chutes`. Each spare serves one ordinary chute, and a parcel goes down the first one with room, of its own and that chute's spares. Here chute 45 gets all three.
+
+    $ tmp/sorter run --manifest tmp/busy.csv --chutes 48 --rate 10500 --spares 3 --by-chute | sed -n '1p;46p;50,$p'
+    chute,serves,delivered,turned_away,rejected_full
+    45,45,707,3153,99
+    49,45,702,2451,0
+    50,45,690,1761,0
+    51,45,674,1087,0
+    $ tmp/sorter sweep --manifest tmp/busy.csv --chutes 48 --spares 3 | tail -n 2
+    The loop can take 10,500 parcels an hour, at 2.5 m/s.
+    Above that rate, chute 45 overflows most.
+    $ tmp/sorter sweep --manifest tmp/busy.csv --chutes 48 --spares 6 | tail -n 1
+    The loop can take 15,200 parcels an hour, at 3.0 m/s.
+
+Spares go out one at a time, each to the chute with the most clear-labeled parcels per chute, counting itself and its spares so far. To choose for yourself, `--give 45=2` gives chute 45 exactly two, and `--give 45=0` gives it none. It can be repeated, and the rest go to the chutes that it doesn't name. A spare that nobody gets stays idle, and its `serves` is empty.
+
+Labels stay as they are, and a number above `--chutes` is still "no such chute". With spares, the ledger has a last column, `delivered_to`, for the chute that each parcel went down.
+
 ## Limits
 - **The machine's dimensions are made up,** so compare them with your own loop's.
   - Carriers are 700 mm apart, center to center. The loop's top speed is 3 m/s, it changes speed by 0.4 m/s each second, and it slips by up to 1%.
   - Parcels are 100 to 1,200 mm long, and one over 500 mm takes two carriers. The belts on the feeds and the carriers run at 2 m/s.
   - Feeds are 3.5 m apart. Customer chutes are 1.6 m wide, in facing pairs every 2.1 m.
   - By default there are 6 feeds, 40 chutes that hold 20 parcels each, and 103 carriers, which make a loop of 72 m. Options change those numbers.
+  - Spares are laid out like any other customer chutes, so they lengthen the loop. There can be 10,000 customer chutes in all.
 - **An order that's sent in range is never lost,** and a feed's gate switch never fails.
 - **A reading can be missed, but is never wrong.** The driver has no defense against wrong readings or lost orders.
 - **A run's size has no limit but memory.** Running out gives exit code 102.
@@ -71,15 +109,15 @@ A million parcels take about 3 seconds and 120 MB to run. The exit code is 2 for
 ## How it works
     tag reader -> feeds -> scanner and gauge -> customer chutes -> reject chute -> back round
 
-src/driver.stet runs every 5 ms, and sees the machine only through src/hardware.stet. It keeps its parcels in a fixed ring (src/ring.stet). A carrier gets its order three positions early, and then counts down on its own timer. So the driver commits to the loop's motion 5 seconds ahead (src/motion.stet), and gives no orders when it has missed too many tags to be sure of its position (src/odometer.stet). src/plant.stet is the simulated machine, and src/machine.stet has its dimensions.
+src/driver.stet runs every 5 ms, and sees the machine only through src/hardware.stet. It keeps its parcels in a fixed ring (src/ring.stet). A carrier gets its order three positions early, and then counts down on its own timer. So the driver commits to the loop's motion 5 seconds ahead (src/motion.stet), and gives no orders when it has missed too many tags to be sure of its position (src/odometer.stet). src/plant.stet is the simulated machine, and src/machine.stet has its dimensions. src/spares.stet chooses, before a run, the chute that each spare serves.
 
 ## What's proved
 These are about the driver's records and the orders that it gives, whatever its sensors say.
 - A reservation never takes a carrier from another parcel.
 - A parcel is only launched once it has a reservation at its own feed, which is for two adjacent carriers if it measured over 500 mm, and otherwise for one. Each order for it goes to all of its carriers, with the same delay and motion, and to no other carrier.
-- A discharge is ordered only at the reject chute, or at the chute that the parcel is recorded as bound for. That record only comes from a scan, made while it's at the scanner's position, that found a single label naming a real chute.
+- A discharge is ordered only at the reject chute, at the chute that the parcel is recorded as bound for, or at a spare that serves that chute. So an idle spare gets none. That record only comes from a scan, made while it's at the scanner's position, that found a single label naming an ordinary chute.
 - A parcel is only discharged to a customer chute if it counts as recentered. It only does once the gauge has given a reading, and its carriers have been ordered to move it back by that much.
-- Each discharge to a customer chute has first booked a place there, and a chute's bookings are just the deliveries to it. A place is refused if the parcels booked, less the last reading of those packed, would fill the chute.
+- Each discharge to a customer chute, ordinary or spare, has first booked a place there, and a chute's bookings are just the deliveries to it. A place is refused if the parcels booked, less the last reading of those packed, would fill the chute.
 - Each parcel that's admitted is either in one place on the ring, or has been entered in the journal as settled exactly once.
 - Each discharge settles its parcel, which then gets no more orders. No parcel is settled in any other way, and its fate names the chute that it was fired at.
 - Orders only go out from a position that has a transmitter. Nothing is ordered, launched, scanned or gauged unless the driver is sure where the loop is: by its odometer, the last tag was at most 2,900 mm ago, and the carriers are at most 100 mm past their positions.
@@ -91,19 +129,26 @@ The timing margin also needs the machine to behave. It assumes that the loop sli
 
 Those three are proved separately, each for one tick or one order. That they add up over a whole run, that the ring turns in step with the odometer, and that a parcel falls within its chute's mouth are only tested.
 
-It's also proved that the options for the machine, the missed readings, the repeat laps and the sweep's targets are copied faithfully into the simulation's settings. That those settings then take effect is only tested.
+It's also proved that the options for the machine, the missed readings, the repeat laps and the sweep's targets are copied faithfully into the simulation's settings. That those settings then take effect, and reading `--give`, are only tested.
+
+When the spares are shared out, it's proved that a chute which is given a number gets exactly that many, and that no spare is left idle while any other chute has clear-labeled parcels. That the rest go by demand, and how they're numbered, are only tested.
+
+The counts behind `delivered` and `rejected_full` are proved to match the parcels' fates, chute by chute, and to add up to the number delivered and the number rejected as "chute full". Printing them, and `turned_away` over a whole run, are only tested.
+
+Given those counts, the chute that overflows most is proved to be the one with the highest, and the lowest in a tie. That a sweep takes them from the right speed and rate is only tested.
 
 A sweep is proved to give no answer if more than `--max-rejects` percent of the parcels have no chute on the loop, and its search never refuses a smaller share. The message and the exit code are only tested.
 
 It's proved that the search at each speed judges the pile-up warning at the very rate that it finds. The rule for the warning, and that the report prints the recommended speed's, are only tested.
 
 ## What's checked on every run
-That the driver's records and orders match the physical parcels isn't proved. The simulated machine knows where everything really is, and stops the program if a parcel misses its carriers or its chute, shares a carrier, is torn between two, or enters a customer chute that's wrong or full, or if an order is sent out of range. At the end, each parcel's fate and laps in the driver's accounts have to match what happened to it. It's proved that a run gives no result if either check finds a fault.
+That the driver's records and orders match the physical parcels isn't proved. The simulated machine knows where everything really is, and stops the program if a parcel misses its carriers or its chute, shares a carrier, is torn between two, or enters a customer chute that's full or doesn't serve its label, or if an order is sent out of range. At the end, each parcel's fate, chute and laps in the driver's accounts have to match what happened to it. It's proved that a run gives no result if either check finds a fault.
 
 ## What's only tested
-- **The driver against those checks,** with generated waves, speed changes, stops and up to 90% missed readings. Other tests force the worst slip, the longest blind run and the longest parcels together. Parcels then board over 70 mm off, and still land in their chutes.
+- **The driver against those checks,** with generated waves, spares, speed changes, stops and up to 90% missed readings. Other tests force the worst slip, the longest blind run and the longest parcels together. Parcels then board over 70 mm off, and still land in their chutes.
 - **The simulated machine.** Its checks catch a bad driver, at the stated tolerances. Its loop slips over the whole range, each sensor misses its share of readings, and parcels board off center.
 - **The command.** Each option has its effect on a run or a sweep, and a description in the help.
+- **Spares.** A parcel takes the first chute with room, and the lower of a facing pair. The rows of `--by-chute` agree with the ledger and the summary, on generated runs.
 - **A manifest's other columns.** They change no answer, and each one that has a heading is named.
 - **The sweep.** No higher rate than the one that it finds meets the targets. A rate that comes with no warning holds, to within a tenth, for a wave ten times as long.
 - Measuring, that no feed is starved, that a nudge really centers a parcel, that every parcel leaves the loop in the end, reading a manifest, and the reports.

@@ -16,7 +16,7 @@ pub data Options {
   bad_labels: Percent = 1,  // the percentage with a damaged or a second label
   feeds: FeedCount = 6,     // how many feed belts there are
   chutes: ChuteCount = 40,  // how many customer chutes there are
-  spares: SpareCount = 0,   // how many more there are, each to relieve one of those
+  spares: SpareCount = 0,   // how many chutes to add, to take the overflow of busy ones
   // give this chute exactly this many spares, as in 45=3. The rest go to the busiest
   give: List<(ChuteCount, SpareCount)> = [],
   carriers: machine.CarrierCount?,  // the loop's length, if it's more than the stations need
