@@ -1,7 +1,7 @@
 # Notes
 
 ## Open questions
-None.
+- What should become of a long parcel if `--broken` leaves no two adjacent carriers working? The ticket doesn't say. By rule 2 it could never get on, so it would block its feed and the run would never end. For now, both commands refuse such a wave with exit code 2. A wave of only short parcels still runs.
 
 ## Rules that must always hold
 1. No carrier is reserved for two parcels.
@@ -15,13 +15,16 @@ None.
 9. A column that the sorter ignores never changes what becomes of a parcel, and is never ignored in silence if it has a heading.
 10. A spare only ever takes parcels labeled for the one chute that it serves, and an idle one takes none. It's a customer chute, so rule 3 covers it.
 11. The reports agree: each chute's `delivered` is what really went down it, and `delivered` and `rejected_full` add up to the summary's figures.
-12. Without `--spares`, `--give` or `--by-chute`, a run or a sweep prints what it did before there were spares, but for the sweep's line about the chute that overflows most.
+12. Without `--spares`, `--give`, `--by-chute` or `--broken`, a run or a sweep prints what it did before there were spares, but for the sweep's line about the chute that overflows most.
+13. A broken carrier never gets a parcel or an order.
+14. Without `--broken`, a run or a sweep prints what it did before carriers could be broken.
 
 ## Other rules
 - The loop runs up to 1% faster or slower than it's told to, and never by more, even at a crawl.
 - Parcels arrive evenly spaced, and queue without limit for the feed that's been idle the longest. A wait runs from a parcel's arrival until it's on the loop.
 - A parcel that its feed's eye missed is measured again, and never merged on a guess.
-- A feed that finds no room holds the nearest empty carriers upstream, and the feed that's waited longest picks first, so that other feeds can't starve it. A long parcel still has to wait until two adjacent carriers come round empty.
+- A feed that finds no room holds the nearest empty working carriers upstream, and the feed that's waited longest picks first, so that other feeds can't starve it. A long parcel still has to wait until two adjacent working carriers come round empty. The last carrier and carrier 1 are adjacent.
+- `--broken` is refused if it names a carrier twice, or one that the loop doesn't have, or leaves none working. For a number that's too high, the message says how many carriers the loop has, whatever else is wrong with the list.
 - `--missed` applies to the tag reader, the feeds' eyes, the scanner, the gauge and the chutes' counters, each independently. The scanner sees both of a box's two labels or neither, and an eye sees all of a parcel or none.
 - After four pitches with no tag, the driver gives no orders until it sees one.
 - A parcel goes round again if its chute and that chute's spares are full, its label wasn't read, it wasn't recentered or its discharge couldn't be timed. It's rejected once it has had `--repeat-laps` more laps, for its latest reason. If the reject can't be timed either, it goes round yet again. One that passes the scanner while the driver is unsure of its position counts as "label not read" or "not recentered".
@@ -34,9 +37,10 @@ None.
 - The ledger has its `delivered_to` column whenever `--spares` is above 0, even if they're all idle.
 - A chute counts as full if it would be once the parcels on their way have landed. A missed reading of its counter can make it look full when it isn't. The reject chute never fills.
 - A `--change` starts about 5 seconds after it's asked for, and ramps at 0.4 m/s each second. Below about 0.5 m/s, merges and discharges can't be timed, so the first and last speeds have to be at least that. "loop position unsure" covers those discharges too.
-- "Carriers in use" is the share of carriers that leave the last feed loaded, over the whole run.
-- A sweep tries 1 to 3 m/s in steps of 0.5, and each rate in steps of 100 an hour, from the top down, with one seed. Near a target, a lower rate than the one that it finds can miss it by chance. Of speeds that tie, it recommends the slowest.
+- "Carriers in use" is the share of carriers that leave the last feed loaded, over the whole run. A broken carrier counts as an empty one.
+- A sweep tries 1 to 3 m/s in steps of 0.5, and each rate in steps of 100 an hour, from the top down, with one seed. The top rate is that at which carriers pass, broken or not. Near a target, a lower rate than the one that it finds can miss it by chance. Of speeds that tie, it recommends the slowest.
 - For the pile-up warning, a chute's packer and those of its spares are one team, and share their deliveries evenly. A share isn't rounded to whole parcels.
+- For the pile-up warning, the time that the carriers need is multiplied by the number of all carriers, and divided by the number that work. Only the result is rounded, down to a 5 ms tick.
 - If the recommended speed is limited by rejects, and its next rate up rejects any parcel as "chute full", a sweep ends by naming the chute with the highest `rejected_full` in that run, and the lowest in a tie. A sweep that recommends nothing names no chute.
 - The parcels with no chute that a sweep does accept show in its "Rejected" column, but use up none of `--max-rejects`.
 - With `--manifest`, the options that make up parcels are ignored.
