@@ -68,18 +68,22 @@ pub const chute_spacing = 3
 
 // The stations, in the order that a carrier meets them: the tag reader, the feeds, the scanner and
 // the gauge, the customer chutes in facing pairs, and the reject chute. Any other carriers are on
-// the return run. Feeds and chutes are numbered from 0 here, and from 1 for people.
+// the return run. Feeds, chutes and carriers are numbered from 0 here, and from 1 for people.
+// Carrier 0 is at the tag reader when a run starts, and carrier 1 comes next.
 pub data Layout {
   feeds: FeedCount,
   chutes: ChuteCount,  // the ordinary customer chutes, which are the ones that a label can name
   // The spare ones are numbered on from those. Each has the chute that it serves, unless it's idle.
   spares: List<Size?> = [],
   carriers: CarrierCount,
+  broken: Set<Size> = Set(),  // the carriers whose belts are dead. Their tags are still read
   chute_capacity: Capacity = 20,
 }
   where chutes + spares.size <= max_chutes,
     carriers >= fewest_carriers(feeds, chutes + spares.size),
-    spares.all(spare => spare is not some(served) or served < chutes)
+    spares.all(spare => spare is not some(served) or served < chutes),
+    broken.all(carrier => carrier < carriers),
+    broken.size < carriers
 
 // How many customer chutes there are, ordinary and spare.
 pub fn Layout.all_chutes(self) -> ChuteCount { @chutes + @spares.size }

@@ -24,6 +24,7 @@ pub table Breach    | text: Str {
   no_parcel_at_gate | "a feed was started with no parcel at its gate"
   out_of_range      | "an order was sent to a carrier that wasn't passing a transmitter"
   carrier_busy      | "an order was sent to a carrier that already had one"
+  carrier_broken    | "an order was sent to a broken carrier"
   misplaced         | "a parcel missed the carriers that were ready for it"
   collision         | "two parcels were put on one carrier"
   torn              | "a long parcel's carriers didn't run together"

@@ -80,6 +80,41 @@ test "a carrier holds one order at a time" {
   expect plant.breach == :carrier_busy
 }
 
+test "a broken carrier can't be given any order, and its neighbors can" {
+  motion = each(Motion.load, Motion.nudge(1), Motion.discharge(:left))
+  carrier = each(2, 3, 4)
+  var plant = started([], Layout { ..two_chutes, broken: Set.of([3]) })
+  plant.run_to(carrier, 2)
+  plant.receive(2, Order { carrier, delay: 1, motion })
+  expect plant.breach == if carrier == 3 { :carrier_broken } else { none }
+}
+
+test "a parcel can't get on a broken carrier, even as the second of a pair" {
+  is_long = each(false, true)
+  layout = Layout { ..two_chutes, broken: Set.of([Size(Int(is_long))]) }
+  var plant = started([if is_long { long } else { short }], layout)
+  plant.run_to(0, 2)
+  arrival = if is_long { 245 } else { 210 }
+  if is_long {
+    plant.receive(2, Order { carrier: 0, delay: arrival - 20, motion: :load })
+  }
+
+  plant.launch_after(0, arrival - machine.launch_ticks(plant.parcels[0].length))
+  plant.run_to(0, 7)
+  expect plant.breach == :misplaced
+}
+
+test "a broken carrier's tag is read like any other" {
+  var plant = started([], Layout { ..two_chutes, broken: Set.of([0, 2]) })
+  var tags = List<Size>()
+  while tags.size < 25 {
+    plant.advance()
+    if plant.tag is some(tag) { tags.push(tag) }
+  }
+
+  expect tags == List.filled_by(25, passed => Size((passed + 1) % 24))
+}
+
 test "a feed can't launch a parcel that isn't there" {
   var plant = started([])
   plant.launch_after(0, 1)

@@ -45,6 +45,9 @@ fn Plant.receive(edit self, transmitter: Size, order: Order) {
     return @trip(:out_of_range)
   }
 
+  // A broken carrier's belt never runs, so a parcel that's put on it counts as misplaced.
+  if @conditions.layout.broken.has(order.carrier) { return @trip(:carrier_broken) }
+
   edit belt = @belts[order.carrier]
   if belt.stops_at > @now { return @trip(:carrier_busy) }
   belt.motion = order.motion
