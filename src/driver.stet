@@ -82,7 +82,7 @@ pub fn Driver.new(layout: Layout, speed: Speed, max_repeat_laps: Size) -> Driver
     max_repeat_laps,
     plan: Plan.new(speed),
     odometer: Odometer.new(layout.carriers),
-    ring: Ring.new(layout.carriers),
+    ring: Ring.new(layout.carriers, layout.broken),
     feeds: Feeds.new(layout.feeds),
     holds: Holds.new(layout),
     chutes: Chutes.new(layout.all_chutes(), layout.chute_capacity),

@@ -25,3 +25,14 @@ test "the only free pair goes to the feed that's waited longest, unless that one
   expect [0, 1].filter(feed => holds.by_feed[feed] is not none)
     == [if has_left { second } else { first }]
 }
+
+test "a hold skips broken carriers, and a long one skips a working carrier between two" {
+  // Carriers 24 and 26 start at positions 6 and 4.
+  layout = Layout { feeds: 2, chutes: 2, carriers: 30, broken: Set.of([24, 26]) }
+  ring = Ring.new(30, layout.broken)
+  is_long = each(false, true)
+  var holds = Holds.new(layout)
+  holds.place(ring, 1, is_long)
+  expect [1, 2, 3, 4, 5, 6].filter(position => not holds.allow(ring, position, false))
+    == if is_long { [2, 3] } else { [5] }
+}

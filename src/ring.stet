@@ -4,7 +4,8 @@ import ./machine { CarrierCount }
 import ./parcel { Load, Serial, Status }
 
 // A parcel is recorded on its lead carrier. A long one also has the carrier behind, as its tail.
-pub type Slot = empty | lead(Load) | tail
+// A broken carrier is never empty, so it's never reserved or held.
+pub type Slot = empty | lead(Load) | tail | broken
 
 pub type Ring {
   pub readonly slots: List<Slot>,  // by carrier
@@ -37,8 +38,10 @@ pub fn behind(carrier: Size, carriers: Size) -> Size {
   if carrier + 1 == carriers { 0 } else { carrier + 1 }
 }
 
-pub fn Ring.new(carriers: CarrierCount) -> Ring {
-  Ring { slots: List.filled(carriers, Slot.empty) }
+pub fn Ring.new(carriers: CarrierCount, broken: Set<Size> = Set()) -> Ring {
+  slots =
+    List.filled_by(carriers, carrier => if broken.has(carrier) { Slot.broken } else { :empty })
+  Ring { slots }
 }
 
 // Moves every carrier one position downstream.

@@ -16,18 +16,22 @@ type Position = Int where 0 <= it < positions
 type Step = advance | reserve(Position, Bool) | release(Position)
 
 // The model has the serial number at each position, and really moves them all along.
-test "the ring agrees with a list that's shifted" (steps: List<Step>) {
-  var ring = Ring.new(positions), admitted = 0
+test "the ring agrees with a list that's shifted" (steps: List<Step>, drawn: [Position; 2]) {
+  // Carrier 0 starts at position 0, and the others are upstream of it, in order.
+  broken = Set.of(drawn[..each(0..=2)].map(carrier => Size(carrier)))
+  var works = List.filled_by(positions, at => not broken.has((-at).floor_mod(positions)))
+  var ring = Ring.new(positions, broken), admitted = 0
   var model: List<Int?> = [none, none, none, none, none]
   for step in steps {
     match step {
       :advance => {
         ring.advance()
         model = List.filled_by(positions, at => model[(at - 1).floor_mod(positions)])
+        works = List.filled_by(positions, at => works[(at - 1).floor_mod(positions)])
       }
       :reserve(at, is_long) => {
         wanted: List<Int> = if is_long { [at, (at - 1).floor_mod(positions)] } else { [at] }
-        is_free = wanted.all(each => model[each] is none)
+        is_free = wanted.all(each => works[each] and model[each] is none)
         expect ring.has_room(at, is_long) == is_free
         if is_free {
           ring.reserve(at, is_long)
@@ -44,7 +48,7 @@ test "the ring agrees with a list that's shifted" (steps: List<Step>) {
     for at in 0..positions {
       is_lead = model[at] != model[(at + 1) % positions]
       expect ring.load_at(at)?.serial == if is_lead { model[at] } else { none }
-      expect ring.has_room(at, false) == (model[at] is none)
+      expect ring.has_room(at, false) == (works[at] and model[at] is none)
     }
   }
 }

@@ -20,6 +20,13 @@ fn Setup.with_spares(self, spares: [Size?]) -> Setup {
   Setup { ..self, conditions: Conditions { ..@conditions, layout } }
 }
 
+// Breaks each carrier that doesn't work.
+fn Setup.with_working(self, works: fn(Size) -> Bool) -> Setup {
+  all = List.filled_by(@conditions.layout.carriers, carrier => Size(carrier))
+  layout = Layout { ..@conditions.layout, broken: Set.of(all.filter(each => not works(each))) }
+  Setup { ..self, conditions: Conditions { ..@conditions, layout } }
+}
+
 fn fates(run: Run) -> List<(Fate, Size)> { run.outcomes.map(each => (each.fate, each.repeat_laps)) }
 
 test "each kind of label has its own fate" {
@@ -94,6 +101,31 @@ test "with nothing in the way, every parcel is delivered on its first lap, at an
   parcels = wave.generate(40, Mix { long: 50, bad_labels: 0 }, 5, 1)
   done = run(Setup { ..small(0, 1), speed }, parcels, 100_000)
   expect fates(done) == parcels.map(parcel => (Fate.delivered(parcel.chute), Size(0)))
+}
+
+test "one working carrier takes a parcel on each lap, while all the feeds compete for it" {
+  working = each(0, 17, 36)
+  parcels = wave.generate(9, Mix { long: 0, bad_labels: 0 }, 5, 1)
+  done = run(small(0, 1).with_working(carrier => carrier == working), parcels, Int.max_value())
+  expect fates(done) == parcels.map(parcel => (Fate.delivered(parcel.chute), Size(0)))
+
+  // A lap is 37 carriers. The first parcel may wait up to a lap, and the last has a way to ride.
+  expect done.carriers_loaded == 9 and 8 * 37 < done.carriers_passed < 10 * 37
+}
+
+test "a long parcel gets the only working pair in its turn, even across the seam" {
+  lead = each(0, 17, 36)
+  place = each(0..3)
+  setup = small(0, 1).with_working(carrier => [lead, (lead + 1) % 37, 9, 26].has(carrier))
+  parcels = List.filled_by(40, index => Parcel {
+    length: if index == 3 + place { 900 } else { 300 },
+    chute: 0,
+  })
+
+  // The short parcels need ten laps, and could take a carrier of the pair on every one.
+  done = run(setup, parcels, Int.max_value())
+  lap = 37 * machine.pitch / machine.travel_per_tick(3000)
+  expect done.delivered() == 40 and done.outcomes[3 + place].wait < 4 * lap
 }
 
 test "the loop can stop with orders on their way, and start again" {
@@ -196,11 +228,14 @@ type Spares = List<Served?> where it.size <= 6
 type Offered = List<(Length, Chute, Label)> where it.size <= 30
 type Ticks = Int where 0 <= it <= 3000
 type Capacity = Int where 1 <= it <= 3
+type Carrier = Int where 0 <= it < 36
 
 // The plant judges every order and landing, and `run` checks the accounts.
 test "no wave, speed change or missed reading makes the driver break a rule" (
   offered: Offered,
   drawn_spares: Spares,
+  dead_belts: u64,
+  working_pair: Carrier,
   speeds: [(Ticks, Speed); 3],
   first: CruisingSpeed,
   last: CruisingSpeed,
@@ -219,7 +254,11 @@ test "no wave, speed change or missed reading makes the driver break a rule" (
   parcels = offered.map(((length, chute, label)) => Parcel { length, chute, label })
   setup = Setup { ..small(missed, seed, capacity, pack_ticks), speed: first, changes }
   spares = if each(false, true) { drawn_spares.map(spare => spare.map(it => Size(it))) } else { [] }
-  done = run(setup.with_spares(spares), parcels, 100_000)
+  spared = setup.with_spares(spares)
+
+  // Any carriers may be broken, but for one pair, without which a long parcel couldn't get on.
+  dead = each(0, dead_belts) & ~(u64(3) << working_pair)
+  done = run(spared.with_working(carrier => ((dead >> carrier) & 1) == 0), parcels, 100_000)
   for index, outcome in done.outcomes {
     parcel = parcels[index]
     match outcome.fate {
