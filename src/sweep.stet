@@ -137,9 +137,14 @@ data Team { packers: Size = 0, deliveries: Size = 0 }
 fn is_flattered(setup: Setup, run: Run, rate: Rate) -> Bool {
   arriving = wave.arrival(run.outcomes.size, rate)
   allowed = arriving + arriving / 20
-  carrying = run.carriers_loaded * machine.pitch / machine.travel_per_tick(setup.speed)
 
+  // Only the working carriers share the load.
   layout = setup.conditions.layout
+  working = layout.carriers - layout.broken.size
+  travel = machine.travel_per_tick(setup.speed)
+  carrying = run.carriers_loaded.mul_div(machine.pitch * layout.carriers, travel * working, :floor)
+    else panic("the carriers can't need much more time than the run took")
+
   var teams = List.filled(layout.chutes, Team {})
   for chute, count in run.deliveries(layout.all_chutes()) {
     edit team = teams[layout.serves(chute) else continue]

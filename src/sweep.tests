@@ -151,6 +151,19 @@ test "a rate is flattered if the carriers need a twentieth more time than the wa
   expect is_flattered(small(1), run, 3600) == (carriers_loaded == 4)
 }
 
+test "only the working carriers share the load" {
+  // The wave takes 1,000 ticks, and a twentieth more is 1,050. With all 30 working, a load takes 70
+  // ticks. So 15 loads just fit, or one for every two carriers that work.
+  broken = each(0..30)
+  carriers_loaded = each(1..=16)
+  conditions = small(1).conditions
+  layout = Layout { ..conditions.layout, broken: Set.of(List.filled_by(broken, at => Size(at))) }
+  setup = Setup { ..small(1), conditions: Conditions { ..conditions, layout } }
+  outcome = Outcome { fate: :rejected(:no_read), repeat_laps: carriers_loaded - 1, wait: 0 }
+  run = Run { ..run_of([outcome]), carriers_loaded }
+  expect is_flattered(setup, run, 720) == (2 * carriers_loaded > 30 - broken)
+}
+
 test "a rate is flattered if the busiest packer needs a twentieth more time than the wave took" {
   // The wave takes 800 ticks, and chute 1 gets two parcels.
   pack_ticks: Size = each(420, 421, 1 << 56)
