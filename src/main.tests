@@ -148,7 +148,7 @@ test "an option that's out of range is refused, by name" with scenarios {
 }
 
 test "the help describes every option" with scenarios {
-  (command, count) = each(("run", 19), ("sweep", 16))
+  (command, count) = each(("run", 20), ("sweep", 17))
   with_tool(() => {
     help = run_command("{command} --help").stdout
     options = help.lines().filter(line => line.starts_with("  --"))
@@ -632,5 +632,104 @@ test "a sweep names the chute that overflows most, which needn't be the busiest"
   with_tool(() => {
     command = "sweep --chutes 4 --chute-size 1 --pack-time 10s --repeat-laps 0"
     expect run_on(text, command) == CommandResult { stdout }
+  })
+}
+
+const three_chutes = "length_mm,chute\n300,1\n300,2\n300,3\n"
+
+fn breaking(numbers: [Int]) -> Text { numbers.map(number => "--broken {number}").join(" ") }
+
+test "a feed skips a broken carrier, and uses the next one that works" with scenarios {
+  // With none broken, these wait 1,680, 1,560 and 1,720 ms, and a carrier passes every 280.
+  (broken, waits) = each(
+    (breaking([102, 2, 101]), [1960, 2120, 1720]),
+    (breaking([1, 3, 100, 102]), [1680, 1560, 1720]),
+  )
+  rows = List.filled_by(3, at => "{at + 1},300,{at + 1},delivered,,0,{waits[at]}\n")
+  with_tool(() => {
+    expect run_on(three_chutes, "run --ledger {broken}")
+      == CommandResult { stdout: "{ledger_heading}{rows.join("")}" }
+  })
+}
+
+test "the carriers' numbers depend on the feeds and chutes" with scenarios {
+  stdout = "{ledger_heading}1,300,1,delivered,,0,1680\n2,300,2,delivered,,0,2960\n"
+  with_tool(() => {
+    command = "run --feeds 2 --chutes 2 --ledger {breaking([24, 25, 26, 1])}"
+    expect run_on("length_mm,chute\n300,1\n300,2\n", command) == CommandResult { stdout }
+  })
+}
+
+test "the carriers that spares add can be broken too" with scenarios {
+  stdout = """
+    parcel,length_mm,chute,fate,reason,repeat_laps,wait_ms,delivered_to
+    1,300,1,delivered,,0,1680,1
+    2,300,2,delivered,,0,1840,2
+
+    """
+  with_tool(() => {
+    command = "run --spares 2 --ledger {breaking([104, 106])}"
+    expect run_on("length_mm,chute\n300,1\n300,2\n", command) == CommandResult { stdout }
+  })
+}
+
+const one_parcel = "length_mm,chute\n300,1\n"
+
+test "a broken carrier counts as an empty one" with scenarios {
+  stdout = """
+    Admitted                  1
+    Delivered                 1  100.00%
+      on the first lap        1  100.00%
+    Rejected                  0    0.00%
+    Repeat laps               0
+
+    Time                0:00:10
+    Deliveries an hour      367
+    Carriers in use       7.14%
+    Longest wait        0:00:04
+
+    """
+  with_tool(() => {
+    expect run_on(one_parcel, "run --feeds 1 --chutes 1 --speed 1 --broken 21")
+      == CommandResult { stdout }
+  })
+}
+
+test "a sweep tries the same speeds and rates with a carrier broken" with scenarios {
+  stdout = """
+      Speed  Parcels an hour  Repeat laps  Rejected  Carriers in use  Limited by
+    1.0 m/s                -            -         -                -  queue at the feeds
+    1.5 m/s                -            -         -                -  queue at the feeds
+    2.0 m/s                -            -         -                -  queue at the feeds
+    2.5 m/s           12,800            0     0.00%            6.67%  number of carriers
+    3.0 m/s           15,400            0     0.00%            6.67%  number of carriers
+
+    The loop can take 15,400 parcels an hour, at 3.0 m/s.
+    This wave is short enough to pile up, so a longer one may need a lower rate.
+
+    """
+  with_tool(() => {
+    expect run_on(one_parcel, "sweep --feeds 1 --chutes 1 --max-wait 2s --broken 1")
+      == CommandResult { stdout }
+  })
+}
+
+test "--broken can't name a carrier twice, or one the loop lacks, or them all" with scenarios {
+  command = each("run", "sweep")
+  (arguments, complaint) = each(
+    ("--broken 120", "the loop has 103 carriers"),
+    ("--broken 104", "the loop has 103 carriers"),
+    ("--broken 9223372036854775807", "the loop has 103 carriers"),
+    ("--broken 7 --broken 7 --broken 104", "the loop has 103 carriers"),
+    ("--spares 2 --broken 107", "the loop has 106 carriers"),
+    ("--carriers 200 --broken 201", "the loop has 200 carriers"),
+    ("--broken 0", "--broken"),
+    ("--broken=-1", "--broken"),
+    ("--broken 7 --broken 9 --broken 7", "names carrier 7 twice"),
+    (breaking(List.filled_by(103, at => at + 1)), "leaves no carrier working"),
+  )
+  with_tool(() => {
+    result = run_on(three_chutes, "{command} {arguments}")
+    expect result.exit_code == 2 and result.stdout == "" and result.stderr.contains(complaint)
   })
 }

@@ -20,11 +20,13 @@ pub data Options {
   // give this chute exactly this many spares, as in 45=3. The rest go to the busiest
   give: List<(ChuteCount, SpareCount)> = [],
   carriers: machine.CarrierCount?,  // the loop's length, if it's more than the stations need
-  chute_size: Capacity = 20,        // how many parcels a chute holds
-  pack_time: Duration = 10s,        // how long a chute's packer takes over a parcel
-  missed: MissPercent = 1,          // the percentage of readings that each sensor misses
-  repeat_laps: Size = 2,            // how many extra laps a parcel gets before it's rejected
-  seed: Int = 1,                    // the same seed gives the same run
+  // this carrier is broken, and rides round empty. Carrier 1 starts at the tag reader
+  broken: List<CarrierNumber> = [],
+  chute_size: Capacity = 20,  // how many parcels a chute holds
+  pack_time: Duration = 10s,  // how long a chute's packer takes over a parcel
+  missed: MissPercent = 1,    // the percentage of readings that each sensor misses
+  repeat_laps: Size = 2,      // how many extra laps a parcel gets before it's rejected
+  seed: Int = 1,              // the same seed gives the same run
 }
 
 pub Options is cli.Cli {
@@ -69,6 +71,9 @@ pub type MetersPerSecond = Decimal(3)
 pub type Speed = MetersPerSecond where 0 <= it <= 3
 pub type CruisingSpeed = MetersPerSecond where 0.5 <= it <= 3
 
+// It has no upper limit, so that any number that's too high is refused with the loop's own count.
+pub type CarrierNumber = Int where it >= 1
+
 pub data Invalid { message: LogLine }
 
 // How many spares --give asks for, for each ordinary chute. It's none for one that isn't named.
@@ -94,6 +99,28 @@ fn Options.given_spares(self) -> List<Size?> {
   given
 }
 
+// The carriers that --broken names, counting from 0, on a loop that has this many.
+fn Options.broken_carriers(self, carriers: Size) -> Set<Size> {
+  if @broken.first_where(number => number > carriers) is some(number) {
+    fail Invalid {
+      message: "--broken names carrier {number}, but the loop has {carriers} carriers",
+    }
+  }
+
+  var broken = Set<Size>()
+  for number in @broken {
+    if not broken.add(number - 1) {
+      fail Invalid { message: "--broken names carrier {number} twice" }
+    }
+  }
+
+  if broken.size == carriers {
+    fail Invalid { message: "--broken leaves no carrier working" }
+  }
+
+  broken
+}
+
 fn Options.conditions(self, parcels: [Parcel]) -> Conditions {
   all_chutes = ChuteCount.of(@chutes + @spares)
     else fail Invalid { message: "--chutes and --spares can come to at most {machine.max_chutes}" }
@@ -109,6 +136,7 @@ fn Options.conditions(self, parcels: [Parcel]) -> Conditions {
     chutes: @chutes,
     spares: spares.assign(@spares, @given_spares(), parcels),
     carriers,
+    broken: @broken_carriers(carriers),
     chute_capacity: @chute_size,
   }
 
