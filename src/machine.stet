@@ -93,6 +93,16 @@ pub fn Layout.serves(self, chute: Size) -> Size? {
   if chute < @chutes { chute } else { @spares[chute - @chutes] }
 }
 
+// Whether any two adjacent carriers both work, as a long parcel needs. The last is next to the
+// first.
+pub fn Layout.has_working_pair(self) -> Bool {
+  for lead in 0..@carriers {
+    if not @broken.has(lead) and not @broken.has((lead + 1) % @carriers) { return true }
+  }
+
+  false
+}
+
 // The shortest loop that has room for all the stations.
 pub fn fewest_carriers(feeds: FeedCount, chutes: ChuteCount) -> Int {
   reject_transmitter(feeds, chutes) + warning + chute_spacing

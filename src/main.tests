@@ -733,3 +733,22 @@ test "--broken can't name a carrier twice, or one the loop lacks, or them all" w
     expect result.exit_code == 2 and result.stdout == "" and result.stderr.contains(complaint)
   })
 }
+
+test "a long parcel is refused if no two adjacent carriers work, and only then" with scenarios {
+  command = each("run", "sweep")
+  length = each(500, 501)
+
+  // The loop has 21 carriers, so the last is next to the first.
+  (working, has_pair) = each(([1, 1], false), ([1, 20], false), ([1, 21], true), ([7, 8], true))
+  broken = List.filled_by(21, at => at + 1).filter(carrier => not working.has(carrier))
+  with_tool(() => {
+    text = "length_mm,chute\n300,1\n{length},1\n"
+    result = run_on(text, "{command} --feeds 1 --chutes 1 {breaking(broken)}")
+    if length == 501 and not has_pair {
+      expect result.exit_code == 2 and result.stdout == "" and result.stderr.contains("adjacent")
+    } else {
+      expect result == CommandResult { stdout: result.stdout }
+      expect result.stdout.contains(if command == "run" { " 2  100.00%" } else { "can take" })
+    }
+  })
+}

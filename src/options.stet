@@ -140,6 +140,12 @@ fn Options.conditions(self, parcels: [Parcel]) -> Conditions {
     chute_capacity: @chute_size,
   }
 
+  // Such a parcel would wait at its feed forever, and the run would never end.
+  if not layout.has_working_pair()
+      and parcels.any(parcel => parcel.length > machine.max_single_length) {
+    fail Invalid { message: "a long parcel needs two adjacent carriers, and --broken leaves none" }
+  }
+
   Conditions { layout, missed: @missed, seed: @seed, pack_ticks: ticks(@pack_time) }
 }
 
