@@ -25,6 +25,7 @@ pub type Driver {
 }
   claim @ring.slots.size == @layout.carriers
   claim @chutes.tallies.size == @layout.all_chutes() and @chutes.capacity == @layout.chute_capacity
+  claim identical(@ring.broken, @layout.broken)
 
 // Whether this is the chute that the parcel's label names, or a spare that serves that one.
 spec fn belongs_in(layout: Layout, status: Status, chute: Int) -> Bool {
@@ -107,6 +108,9 @@ pub fn Driver.tick(edit self) {
 
   // Orders only go out from a position that has a transmitter.
   claim before Hardware.transmit(position, _) { old @layout.has_transmitter(position) }
+
+  // A broken carrier never gets an order.
+  claim before Hardware.transmit(_, order) { not old @layout.broken.has(order.carrier) }
 
   // Only merges admit parcels, and only steps give orders or change what's known of a parcel.
   claim never uses Ring.reserve except [Driver.merge]

@@ -96,6 +96,10 @@ pub fn Layout.serves(self, chute: Size) -> Size? {
 // Whether any two adjacent carriers both work, as a long parcel needs. The last is next to the
 // first.
 pub fn Layout.has_working_pair(self) -> Bool {
+  claim result == any lead in 0..@carriers {
+    not @broken.has(lead) and not @broken.has(if lead == @carriers - 1 { 0 } else { lead + 1 })
+  }
+
   for lead in 0..@carriers {
     if not @broken.has(lead) and not @broken.has((lead + 1) % @carriers) { return true }
   }

@@ -168,6 +168,20 @@ pub fn Options.setup(self, parcels: [Parcel], run: RunOptions = RunOptions {}) -
       and result.speed == run.speed.units
   }
 
+  // Just the carriers that are named are broken. None is named twice, and at least one works.
+  claim if succeeds {
+    layout = result.conditions.layout
+    every carrier in 0..layout.carriers { layout.broken.has(carrier) == @broken.has(carrier + 1) }
+      and @broken.all(number => number <= layout.carriers)
+      and layout.broken.size == @broken.size
+      and @broken.size < layout.carriers
+  }
+
+  // No run starts with a parcel that could never get on.
+  claim if succeeds and parcels.any(parcel => parcel.length > 500) {
+    result.conditions.layout.has_working_pair()
+  }
+
   changes = run.change
     .sorted_by(((time, _)) => time)
     .map(((time, speed)) => SpeedChange { tick: ticks(time), speed: speed.units })

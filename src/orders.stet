@@ -51,6 +51,9 @@ pub fn send(ring: Ring, transmitter: Size, delay: Size, motion: Motion) {
     position == transmitter and order.delay == delay and order.motion == motion
   }
 
+  // None of those is broken.
+  claim before Hardware.transmit(_, order) { not ring.broken.has(order.carrier) }
+
   // A parcel that's been discharged gets no more orders.
   claim before Hardware.transmit(_, _) {
     ring.load_at(transmitter) is some(target) and not ring.released.has(target.serial)

@@ -12,11 +12,15 @@ pub type Ring {
   pub readonly head: Size = 0,     // the carrier at position 0
   pub readonly admitted: Size = 0,
   pub readonly released: ProofOnly<List<Serial>> = proof_only([]),
+  pub readonly broken: ProofOnly<Set<Size>>,
 } where slots.size >= 2, head < slots.size
   // The carrier behind a long parcel's lead is its tail, and there are no other tails.
   claim every carrier in 0..@slots.size {
     needs_tail(@slots[carrier]) == (@slots[behind(carrier, @slots.size)] is :tail)
   }
+
+  // A broken carrier never has a parcel, and no working one is ever taken for broken.
+  claim every carrier, slot in @slots { (slot is :broken) == @broken.has(carrier) }
 
   // Each parcel that was admitted is either in one place on the ring, or has been released once.
   claim every serial: Serial {
@@ -41,7 +45,7 @@ pub fn behind(carrier: Size, carriers: Size) -> Size {
 pub fn Ring.new(carriers: CarrierCount, broken: Set<Size> = Set()) -> Ring {
   slots =
     List.filled_by(carriers, carrier => if broken.has(carrier) { Slot.broken } else { :empty })
-  Ring { slots }
+  Ring { slots, broken: proof_only(broken) }
 }
 
 // Moves every carrier one position downstream.
