@@ -6,6 +6,11 @@ set -eu
   --rate 20000 --ledger > ledger.csv
 [ "$(grep -cE ',(delivered|rejected),' ledger.csv)" = 50000 ]
 
+# The same loop, with a third of its carriers broken.
+"$PROGRAM" run --parcels 50000 --feeds 64 --chutes 10000 --carriers 100000 --speed 3 \
+  --rate 20000 --ledger $(seq -f --broken=%.0f 1 3 100000) > ledger.csv
+[ "$(grep -cE ',(delivered|rejected),' ledger.csv)" = 50000 ]
+
 # The same loop, with half of it spares and then nearly all. Every chute has a row, and the rows
 # account for the parcels that the summary does.
 for chutes in 5000 1; do

@@ -29,6 +29,10 @@ sort_parcels 10000 --long 50 --missed 30 $changes
 # The same, with spares that are often full.
 sort_parcels 10000 --long 50 --missed 30 --chutes 5 --spares 12 --give 5=3 --chute-size 1 $changes
 
+# The same, with a third of the carriers broken. Then with all broken but the pair across the seam.
+sort_parcels 10000 --long 50 --missed 30 $(seq -f --broken=%.0f 1 3 103) $changes
+sort_parcels 2000 --long 50 --missed 30 $(seq -f --broken=%.0f 2 102) $changes
+
 # Ten hours at a millimeter a second, where a tick's travel is only 5 micrometers.
 sort_parcels 200 --missed 50 --seed 4 --change 20s=0.001 --change 10h=2.5
 

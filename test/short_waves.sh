@@ -13,6 +13,9 @@ manifest() {
 
 rate_in() { tr -d , < "$1" | awk '/^The loop can take/ { print $5 }'; }
 
+# A quarter of the 55 carriers that eight chutes need.
+broken=$(seq -f --broken=%.0f 1 4 55)
+
 trusted=0
 wrong=0
 for extra in 0 30; do
@@ -20,7 +23,7 @@ for extra in 0 30; do
   manifest 20000 "$extra" > long.csv
   for feeds in "--max-wait 25s" "--max-wait 10m"; do
     for chutes in "--pack-time 1s" "--pack-time 5s --chute-size 5" "--pack-time 5s --chute-size 300"; do
-      for loop in "" "--carriers 4000 --missed 25 --repeat-laps 20"; do
+      for loop in "" "--carriers 4000 --missed 25 --repeat-laps 20" "$broken"; do
         options="--chutes 8 $feeds $chutes $loop"
         "$PROGRAM" sweep --manifest short.csv $options > short
         if grep -q 'wave is short' short; then continue; fi

@@ -17,6 +17,9 @@ expect_rate() {
 # allows 13,025 parcels, and a minute's queue is worth 1% more.
 expect_rate 12500 13200
 
+# With 5 of the 103 carriers broken, 98 do that work, which allows 12,393.
+expect_rate 11900 12550 --broken 10 --broken 30 --broken 50 --broken 70 --broken 90
+
 # Forty packers who take 15 s each can clear 9,600 parcels an hour, and 1.5% may be rejected.
 expect_rate 8800 9800 --pack-time 15s
 
