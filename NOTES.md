@@ -24,7 +24,7 @@
 - Parcels arrive evenly spaced, and queue without limit for the feed that's been idle the longest. A wait runs from a parcel's arrival until it's on the loop.
 - A parcel that its feed's eye missed is measured again, and never merged on a guess.
 - A feed that finds no room holds the nearest empty working carriers upstream, and the feed that's waited longest picks first, so that other feeds can't starve it. A long parcel still has to wait until two adjacent working carriers come round empty. The last carrier and carrier 1 are adjacent.
-- `--broken` is refused if it names a carrier twice, or one that the loop doesn't have, or leaves none working. For a number that's too high, the message says how many carriers the loop has, whatever else is wrong with the list.
+- `--broken` is refused if it names a carrier twice, or one that the loop doesn't have, or leaves none working. For a number that's too high, the message says how many carriers the loop has, even if another is named twice. A number that doesn't fit in 64 bits is just "out of range".
 - `--missed` applies to the tag reader, the feeds' eyes, the scanner, the gauge and the chutes' counters, each independently. The scanner sees both of a box's two labels or neither, and an eye sees all of a parcel or none.
 - After four pitches with no tag, the driver gives no orders until it sees one.
 - A parcel goes round again if its chute and that chute's spares are full, its label wasn't read, it wasn't recentered or its discharge couldn't be timed. It's rejected once it has had `--repeat-laps` more laps, for its latest reason. If the reject can't be timed either, it goes round yet again. One that passes the scanner while the driver is unsure of its position counts as "label not read" or "not recentered".

@@ -18,7 +18,7 @@ Build it with `stet build -o tmp/sorter`. `tmp/sorter --help` lists the options 
     The loop can take 9,200 parcels an hour, at 3.0 m/s.
     Above that rate, chute 29 overflows most.
 
-A short wave can pile up in the queue, on the loop or in the chutes, at a rate that couldn't be kept up. The sweep warns of that if the feeds, the carriers or the busiest packer needed over 5% more time than the wave took to arrive. A chute's packer and those of its spares count as a team, sharing their deliveries evenly. To find the rate that lasts, give it more parcels.
+A short wave can pile up in the queue, on the loop or in the chutes, at a rate that couldn't be kept up. The sweep warns of that if the feeds, the carriers or the busiest packer needed over 5% more time than the wave took to arrive. A chute's packer and those of its spares count as a team, sharing their deliveries evenly, and only the working carriers share the carriers' load. To find the rate that lasts, give it more parcels.
 
 A sweep refuses a manifest in which more than `--max-rejects` percent of the parcels name a chute above `--chutes`, whatever their labels. It says how many do, and the highest chute that's named. `run` just rejects those parcels.
 
@@ -95,6 +95,27 @@ Spares go out one at a time, each to the chute with the most clear-labeled parce
 
 Labels stay as they are, and a number above `--chutes` is still "no such chute". With spares, the ledger has a last column, `delivered_to`, for the chute that each parcel went down.
 
+## What do broken carriers cost?
+Both commands take `--broken N`, which can be repeated. Carrier N then rides round empty for the whole run, and the feeds use the next free carrier that works. Its tag is still read.
+
+Carriers are numbered from 1, in the order that they pass the tag reader. Carrier 1 is at the reader when a run starts, and carrier 2 comes next. The default loop has 103, and more feeds, chutes or spares add to that. Here five broken ones cost 600 parcels an hour, which is about their share of the loop.
+
+    $ tmp/sorter sweep | tail -n 1
+    The loop can take 12,900 parcels an hour, at 3.0 m/s.
+    $ tmp/sorter sweep --broken 10 --broken 30 --broken 50 --broken 70 --broken 90
+      Speed  Parcels an hour  Repeat laps  Rejected  Carriers in use  Limited by
+    1.0 m/s            4,100          604     1.00%           93.77%  queue at the feeds
+    1.5 m/s            6,200          567     1.00%           94.15%  queue at the feeds
+    2.0 m/s            8,200          609     1.00%           93.74%  queue at the feeds
+    2.5 m/s           10,300          576     1.00%           93.56%  queue at the feeds
+    3.0 m/s           12,300          613     1.02%           93.62%  queue at the feeds
+
+    The loop can take 12,300 parcels an hour, at 3.0 m/s.
+
+A sweep tries the same speeds and rates as it does with none broken, and "Carriers in use" counts a broken carrier as an empty one. Where the packers are the limit, broken carriers cost less: with `--pack-time 15s`, the same five only take the rate from 9,200 to 9,100.
+
+`--broken` is refused if it names a carrier twice, or one that the loop doesn't have, or leaves none working. For a number that's too high, the message says how many carriers there are. It's also refused if the wave has a parcel over 500 mm and no two adjacent carriers work, since that parcel could never get on. The last carrier is adjacent to carrier 1.
+
 ## Limits
 - **The machine's dimensions are made up,** so compare them with your own loop's.
   - Carriers are 700 mm apart, center to center. The loop's top speed is 3 m/s, it changes speed by 0.4 m/s each second, and it slips by up to 1%.
@@ -114,6 +135,7 @@ src/driver.stet runs every 5 ms, and sees the machine only through src/hardware.
 ## What's proved
 These are about the driver's records and the orders that it gives, whatever its sensors say.
 - A reservation never takes a carrier from another parcel.
+- A broken carrier is never reserved for a parcel, and never gets an order.
 - A parcel is only launched once it has a reservation at its own feed, which is for two adjacent carriers if it measured over 500 mm, and otherwise for one. Each order for it goes to all of its carriers, with the same delay and motion, and to no other carrier.
 - A discharge is ordered only at the reject chute, at the chute that the parcel is recorded as bound for, or at a spare that serves that chute. So an idle spare gets none. That record only comes from a scan, made while it's at the scanner's position, that found a single label naming an ordinary chute.
 - A parcel is only discharged to a customer chute if it counts as recentered. It only does once the gauge has given a reading, and its carriers have been ordered to move it back by that much.
@@ -131,6 +153,8 @@ Those three are proved separately, each for one tick or one order. That they add
 
 It's also proved that the options for the machine, the missed readings, the repeat laps and the sweep's targets are copied faithfully into the simulation's settings. That those settings then take effect, and reading `--give`, are only tested.
 
+It's proved that those settings have just the carriers that `--broken` names as broken, and that a list isn't accepted if it has a repeat or a number that's too high, leaves none working, or leaves no adjacent pair for a wave with a long parcel. That every other list is accepted, the messages, and which carrier on the simulated loop has each number are only tested.
+
 When the spares are shared out, it's proved that a chute which is given a number gets exactly that many, and that no spare is left idle while any other chute has clear-labeled parcels. That the rest go by demand, and how they're numbered, are only tested.
 
 The counts behind `delivered` and `rejected_full` are proved to match the parcels' fates, chute by chute, and to add up to the number delivered and the number rejected as "chute full". Printing them, and `turned_away` over a whole run, are only tested.
@@ -142,13 +166,14 @@ A sweep is proved to give no answer if more than `--max-rejects` percent of the 
 It's proved that the search at each speed judges the pile-up warning at the very rate that it finds. The rule for the warning, and that the report prints the recommended speed's, are only tested.
 
 ## What's checked on every run
-That the driver's records and orders match the physical parcels isn't proved. The simulated machine knows where everything really is, and stops the program if a parcel misses its carriers or its chute, shares a carrier, is torn between two, or enters a customer chute that's full or doesn't serve its label, or if an order is sent out of range. At the end, each parcel's fate, chute and laps in the driver's accounts have to match what happened to it. It's proved that a run gives no result if either check finds a fault.
+That the driver's records and orders match the physical parcels isn't proved. The simulated machine knows where everything really is, and stops the program if a parcel misses its carriers or its chute, shares a carrier, is torn between two, or enters a customer chute that's full or doesn't serve its label, or if an order is sent out of range or to a broken carrier. A parcel that's put on a broken carrier counts as missing its carriers. At the end, each parcel's fate, chute and laps in the driver's accounts have to match what happened to it. It's proved that a run gives no result if either check finds a fault.
 
 ## What's only tested
-- **The driver against those checks,** with generated waves, spares, speed changes, stops and up to 90% missed readings. Other tests force the worst slip, the longest blind run and the longest parcels together. Parcels then board over 70 mm off, and still land in their chutes.
+- **The driver against those checks,** with generated waves, spares, broken carriers, speed changes, stops and up to 90% missed readings. Other tests force the worst slip, the longest blind run and the longest parcels together. Parcels then board over 70 mm off, and still land in their chutes.
 - **The simulated machine.** Its checks catch a bad driver, at the stated tolerances. Its loop slips over the whole range, each sensor misses its share of readings, and parcels board off center.
 - **The command.** Each option has its effect on a run or a sweep, and a description in the help.
 - **Spares.** A parcel takes the first chute with room, and the lower of a facing pair. The rows of `--by-chute` agree with the ledger and the summary, on generated runs.
+- **Broken carriers.** A feed takes the next free one that works, and a long parcel gets its turn at the only working pair. Their tags are still read.
 - **A manifest's other columns.** They change no answer, and each one that has a heading is named.
 - **The sweep.** No higher rate than the one that it finds meets the targets. A rate that comes with no warning holds, to within a tenth, for a wave ten times as long.
 - Measuring, that no feed is starved, that a nudge really centers a parcel, that every parcel leaves the loop in the end, reading a manifest, and the reports.
