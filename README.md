@@ -133,47 +133,52 @@ A sweep tries the same speeds and rates as it does with none broken, and "Carrie
 src/driver.stet runs every 5 ms, and sees the machine only through src/hardware.stet. It keeps its parcels in a fixed ring (src/ring.stet). A carrier gets its order three positions early, and then counts down on its own timer. So the driver commits to the loop's motion 5 seconds ahead (src/motion.stet), and gives no orders when it has missed too many tags to be sure of its position (src/odometer.stet). src/plant.stet is the simulated machine, and src/machine.stet has its dimensions. src/spares.stet chooses, before a run, the chute that each spare serves.
 
 ## What's proved
-These are about the driver's records and the orders that it gives, whatever its sensors say.
+The proofs say what the driver never does. They don't say that it delivers a parcel whenever it could, or that a sweep's rate is right. Those are [only tested](#whats-only-tested).
+
+**The driver.** These are about its records and the orders that it gives, whatever its sensors say.
 - A reservation never takes a carrier from another parcel.
 - A broken carrier is never reserved for a parcel, and never gets an order.
-- A parcel is only launched once it has a reservation at its own feed, which is for two adjacent carriers if it measured over 500 mm, and otherwise for one. Each order for it goes to all of its carriers, with the same delay and motion, and to no other carrier.
-- A discharge is ordered only at the reject chute, at the chute that the parcel is recorded as bound for, or at a spare that serves that chute. So an idle spare gets none. That record only comes from a scan, made while it's at the scanner's position, that found a single label naming an ordinary chute.
-- A parcel is only discharged to a customer chute if it counts as recentered. It only does once the gauge has given a reading, and its carriers have been ordered to move it back by that much.
-- Each discharge to a customer chute, ordinary or spare, has first booked a place there, and a chute's bookings are just the deliveries to it. A place is refused if the parcels booked, less the last reading of those packed, would fill the chute.
-- Each parcel that's admitted is either in one place on the ring, or has been entered in the journal as settled exactly once.
-- Each discharge settles its parcel, which then gets no more orders. No parcel is settled in any other way, and its fate names the chute that it was fired at.
-- Orders only go out from a position that has a transmitter. Nothing is ordered, launched, scanned or gauged unless the driver is sure where the loop is: by its odometer, the last tag was at most 2,900 mm ago, and the carriers are at most 100 mm past their positions.
+- A parcel is only launched once it has a reservation at its own feed. That's for two adjacent carriers if it measured over 500 mm, and otherwise for one.
+- Each order for a parcel goes to all of its carriers, with the same delay and motion, and to no other carrier.
+- A parcel is only discharged to a customer chute if the scanner found a single label on it, naming an ordinary chute. It then goes to that chute or one of that chute's spares, so an idle spare gets nothing. Any other discharge is at the reject chute.
+- A parcel is only discharged to a customer chute once the gauge has read how far off center it is, and its carriers have been ordered to move it back by that much.
+- Each discharge to a customer chute, ordinary or spare, first books a place there. A place is refused if the parcels booked, less those known to be packed, already fill the chute.
+- Each parcel that's admitted is either in one place on the ring, or has been recorded exactly once as delivered or rejected.
+- That record is made just when the parcel is discharged, and names the chute that it was fired at. The parcel then gets no more orders.
+- Orders only go out from a position that has a transmitter.
+- Nothing is ordered, launched, scanned or gauged unless the driver is sure where the loop is. That means that, by its odometer, the last tag was at most 2,900 mm ago, and the carriers are at most 100 mm past their positions.
 
-The timing margin also needs the machine to behave. It assumes that the loop slips by at most 1%, that a tag which is read is the right one, and that one is read at least every 40 laps.
+**The timing margin.** This assumes that the loop slips by at most 1%, that a tag which is read is the right one, and that one is read at least every 40 laps.
 - The loop is always driven as it was planned, and a new speed never alters what's been planned.
 - Each update keeps the odometer within 7.65 mm of the truth, plus 1% of the distance since the last tag.
 - With the odometer that close, each load and discharge is timed for a moment when the middle of the parcel's carriers is within 77 mm of the feed or the chute. The longest parcel has 100 mm to spare at each end of its carriers.
 
 Those three are proved separately, each for one tick or one order. That they add up over a whole run, that the ring turns in step with the odometer, and that a parcel falls within its chute's mouth are only tested.
 
-It's also proved that the options for the machine, the missed readings, the repeat laps and the sweep's targets are copied faithfully into the simulation's settings. That those settings then take effect, and reading `--give`, are only tested.
+**The options.** These are about a run's settings. That the settings then take effect, and all messages and exit codes, are only tested.
+- The options for the machine, the missed readings, the repeat laps and the sweep's targets are copied faithfully into the settings.
+- Just the carriers that `--broken` names are marked as broken. Which carrier on the simulated loop has each number is only tested.
+- `--broken` is never accepted if it has a repeat or a number that's too high, leaves none working, or leaves no adjacent pair for a wave with a long parcel. That every other list is accepted is only tested.
+- When the spares are shared out, a chute that's given a number gets exactly that many. No spare is left idle while a chute that wasn't given a number has clear-labeled parcels. Reading `--give`, that the rest go by demand, and how spares are numbered are only tested.
 
-It's proved that those settings have just the carriers that `--broken` names as broken, and that a list isn't accepted if it has a repeat or a number that's too high, leaves none working, or leaves no adjacent pair for a wave with a long parcel. That every other list is accepted, the messages, and which carrier on the simulated loop has each number are only tested.
-
-When the spares are shared out, it's proved that a chute which is given a number gets exactly that many, and that no spare is left idle while any other chute has clear-labeled parcels. That the rest go by demand, and how they're numbered, are only tested.
-
-The counts behind `delivered` and `rejected_full` are proved to match the parcels' fates, chute by chute, and to add up to the number delivered and the number rejected as "chute full". Printing them, and `turned_away` over a whole run, are only tested.
-
-Given those counts, the chute that overflows most is proved to be the one with the highest, and the lowest in a tie. That a sweep takes them from the right speed and rate is only tested.
-
-A sweep is proved to give no answer if more than `--max-rejects` percent of the parcels have no chute on the loop, and its search never refuses a smaller share. The message and the exit code are only tested.
-
-It's proved that the search at each speed judges the pile-up warning at the very rate that it finds. The rule for the warning, and that the report prints the recommended speed's, are only tested.
+**The reports.** These are about the figures. Printing them is only tested.
+- Each chute's `delivered` and `rejected_full` match the parcels' recorded fates. They add up to the number delivered and the number rejected as "chute full". `turned_away` over a whole run is only tested.
+- The chute that overflows most is the one with the highest `rejected_full`, and the lowest numbered in a tie. That a sweep takes those counts from the right speed and rate is only tested.
+- A sweep gives no answer if more than `--max-rejects` percent of the parcels have no chute on the loop. Its search never refuses a smaller share.
+- At each speed, the pile-up warning is judged at the very rate that's found. The rule for the warning is only tested.
 
 ## What's checked on every run
-That the driver's records and orders match the physical parcels isn't proved. The simulated machine knows where everything really is, and stops the program if a parcel misses its carriers or its chute, shares a carrier, is torn between two, or enters a customer chute that's full or doesn't serve its label, or if an order is sent out of range or to a broken carrier. A parcel that's put on a broken carrier counts as missing its carriers. At the end, each parcel's fate, chute and laps in the driver's accounts have to match what happened to it. It's proved that a run gives no result if either check finds a fault.
+That the driver's records and orders match the physical parcels isn't proved. The simulated machine knows where everything really is, and stops the program if a parcel misses its carriers or its chute, shares a carrier, is torn between two, or enters a customer chute that's full or doesn't serve its label, or if an order is sent out of range or to a broken carrier. A parcel that's put on a broken carrier counts as missing its carriers. At the end, the driver's accounts have to match where each parcel landed and how many laps it made.
+
+It's proved that a run gives no result if either check finds a fault. That the checks find the faults is only tested. Neither looks at the reason that's given for a reject or a repeat lap.
 
 ## What's only tested
 - **The driver against those checks,** with generated waves, spares, broken carriers, speed changes, stops and up to 90% missed readings. Other tests force the worst slip, the longest blind run and the longest parcels together. Parcels then board over 70 mm off, and still land in their chutes.
+- **Rejects and repeat laps.** A parcel with nothing in its way is delivered on its first lap. Any other goes round again or is rejected when it should be, with the right reason.
 - **The simulated machine.** Its checks catch a bad driver, at the stated tolerances. Its loop slips over the whole range, each sensor misses its share of readings, and parcels board off center.
 - **The command.** Each option has its effect on a run or a sweep, and a description in the help.
 - **Spares.** A parcel takes the first chute with room, and the lower of a facing pair. The rows of `--by-chute` agree with the ledger and the summary, on generated runs.
 - **Broken carriers.** A feed takes the next free one that works, and a long parcel gets its turn at the only working pair. Their tags are still read.
 - **A manifest's other columns.** They change no answer, and each one that has a heading is named.
-- **The sweep.** No higher rate than the one that it finds meets the targets. A rate that comes with no warning holds, to within a tenth, for a wave ten times as long.
+- **The sweep.** The rate that it finds meets the targets, and no higher one does. A rate that comes with no warning holds, to within a tenth, for a wave ten times as long, though [REVIEWS.md](REVIEWS.md) has cases where it doesn't.
 - Measuring, that no feed is starved, that a nudge really centers a parcel, that every parcel leaves the loop in the end, reading a manifest, and the reports.
