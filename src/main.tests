@@ -752,3 +752,25 @@ test "a long parcel is refused if no two adjacent carriers work, and only then" 
     }
   })
 }
+
+test "a rate may be luck if lower ones miss a target, and that's said first" with scenarios {
+  set_time_limit(120s)
+  stdout = """
+      Speed  Parcels an hour  Repeat laps  Rejected  Carriers in use  Limited by
+    1.0 m/s              500            0     6.00%           12.31%  rejects
+    1.5 m/s              700            0     8.00%           11.50%  rejects
+    2.0 m/s              800            0     8.00%            9.92%  rejects
+    2.5 m/s              800            0     8.00%            8.03%  rejects
+    3.0 m/s              800            0     8.00%            6.73%  rejects
+
+    The loop can take 800 parcels an hour, at 2.0 m/s.
+    Lower rates missed a target in 2 of 7 tries, so this one may be luck.
+    This wave is short enough to pile up, so a longer one may need a lower rate.
+    Above that rate, chute 1 overflows most.
+
+    """
+  with_tool(() => {
+    command = "sweep --parcels 50 --chutes 2 --chute-size 5 --repeat-laps 0 --bad-labels 4"
+    expect run_command("{command} --seed 9 --max-rejects 2") == CommandResult { stdout }
+  })
+}
