@@ -774,3 +774,58 @@ test "a rate may be luck if lower ones miss a target, and that's said first" wit
     expect run_command("{command} --seed 9 --max-rejects 2") == CommandResult { stdout }
   })
 }
+
+type Fewer = Int where 0 <= it <= 3
+
+// A small wave on a small loop, where chance often decides whether a rate meets the targets.
+data Gamble { missed: Fewer, pack_time: Fewer, max_wait: Fewer, max_rejects: Fewer, seed: u16 }
+
+fn Gamble.options(self) -> Text {
+  "--parcels 10 --long 30 --bad-labels 20 --feeds 2 --chutes 2 --chute-size 1 --repeat-laps 0"
+    + " --missed {10 * @missed} --pack-time {5 * @pack_time}s --seed {@seed}"
+}
+
+fn Gamble.sweep(self) -> Text {
+  targets = "--max-wait {3 + @max_wait}s --max-rejects {10 * @max_rejects}"
+  run_command("sweep {@options()} {targets}").stdout
+}
+
+// The ledger of a whole run, and those of its rows that count against --max-rejects.
+fn Gamble.run(self, speed: Str, rate: Int) -> (List<List<Text>>, List<List<Text>>) {
+  parcels = wave.generate(10, Mix { long: 30, bad_labels: 20 }, 2, @seed)
+  ledger = cells(run_command("run {@options()} --speed {speed} --rate {rate} --ledger").stdout)
+  rejects = ledger.filter(parcel => {
+    parcel[3] == "rejected" and parcels[number(parcel[0]) - 1].label is :clear
+  })
+
+  (ledger, rejects)
+}
+
+fn Gamble.misses_target(self, speed: Str, rate: Int) -> Bool {
+  (ledger, rejects) = @run(speed, rate)
+  rejects.size > @max_rejects or ledger.any(parcel => number(parcel[6]) > 1000 * (3 + @max_wait))
+}
+
+// The speed and the rate that a sweep recommends.
+fn recommended(output: Str) -> (Text, Int)? {
+  if output.contains("No rate") { return none }
+  (row(output, "The loop can take").words().list()[9], figure(output, "The loop can take"))
+}
+
+test "a sweep says how many of the ten next lower rates miss a target, if any do" (gamble: Gamble)
+    with scenarios {
+  set_time_limit(120s)
+  with_tool(() => {
+    output = gamble.sweep()
+    var misses = 0
+    if recommended(output) is some((speed, rate)) {
+      lower = List.filled_by(10, step => rate - 100 * (step + 1)).filter(each => each >= 100)
+      misses = lower.count(each => gamble.misses_target(speed, each))
+      line =
+        "Lower rates missed a target in {misses} of {lower.size} tries, so this one may be luck."
+      if misses > 0 { expect output.contains(", at {speed} m/s.\n{line}\n") }
+    }
+
+    expect output.count("luck") == Int(misses > 0)
+  })
+}
