@@ -15,9 +15,10 @@
 9. A column that the sorter ignores never changes what becomes of a parcel, and is never ignored in silence if it has a heading.
 10. A spare only ever takes parcels labeled for the one chute that it serves, and an idle one takes none. It's a customer chute, so rule 3 covers it.
 11. The reports agree: each chute's `delivered` is what really went down it, and `delivered` and `rejected_full` add up to the summary's figures.
-12. Without `--spares`, `--give`, `--by-chute` or `--broken`, a run or a sweep prints what it did before there were spares, but for the sweep's line about the chute that overflows most.
+12. Without `--spares`, `--give`, `--by-chute` or `--broken`, a run's report is what it was before there were spares. So are a sweep's table, its recommended rate and speed, and its pile-up warning.
 13. A broken carrier never gets a parcel or an order.
-14. Without `--broken`, a run or a sweep prints what it did before carriers could be broken.
+14. Without `--broken`, a run's report is what it was before carriers could be broken. So are a sweep's table, its recommended rate and speed, and its pile-up warning.
+15. A rate is never recommended without the line about luck if any of the ten next lower rates misses a target.
 
 ## Other rules
 - The loop runs up to 1% faster or slower than it's told to, and never by more, even at a crawl.
@@ -38,7 +39,8 @@
 - A chute counts as full if it would be once the parcels on their way have landed. A missed reading of its counter can make it look full when it isn't. The reject chute never fills.
 - A `--change` starts about 5 seconds after it's asked for, and ramps at 0.4 m/s each second. Below about 0.5 m/s, merges and discharges can't be timed, so the first and last speeds have to be at least that. "loop position unsure" covers those discharges too.
 - "Carriers in use" is the share of carriers that leave the last feed loaded, over the whole run. A broken carrier counts as an empty one.
-- A sweep tries 1 to 3 m/s in steps of 0.5, and each rate in steps of 100 an hour, from the top down, with one seed. The top rate is that at which carriers pass, broken or not. Near a target, a lower rate than the one that it finds can miss it by chance. Of speeds that tie, it recommends the slowest.
+- A sweep tries 1 to 3 m/s in steps of 0.5, and each rate in steps of 100 an hour, from the top down, with one seed. The top rate is that at which carriers pass, broken or not. Of speeds that tie, it recommends the slowest.
+- The line about luck comes straight after the recommended rate, and says "tries" even of one. A recommended rate of 100 has no lower ones, so it never gets that line.
 - For the pile-up warning, a chute's packer and those of its spares are one team, and share their deliveries evenly. A share isn't rounded to whole parcels.
 - For the pile-up warning, the time that the carriers need is multiplied by the number of all carriers, and divided by the number that work. Only the result is rounded, down to a 5 ms tick.
 - If the recommended speed is limited by rejects, and its next rate up rejects any parcel as "chute full", a sweep ends by naming the chute with the highest `rejected_full` in that run, and the lowest in a tie. A sweep that recommends nothing names no chute.

@@ -18,6 +18,12 @@ Build it with `stet build -o tmp/sorter`. `tmp/sorter --help` lists the options 
     The loop can take 9,200 parcels an hour, at 3.0 m/s.
     Above that rate, chute 29 overflows most.
 
+A rate can meet the targets by chance. So at the speed that it recommends, a sweep also tries the same wave at the ten next lower rates, in steps of 100 and down to 100, and says if any misses either target.
+
+    $ tmp/sorter sweep --missed 14 | tail -n 2
+    The loop can take 9,800 parcels an hour, at 3.0 m/s.
+    Lower rates missed a target in 9 of 10 tries, so this one may be luck.
+
 A short wave can pile up in the queue, on the loop or in the chutes, at a rate that couldn't be kept up. The sweep warns of that if the feeds, the carriers or the busiest packer needed over 5% more time than the wave took to arrive. A chute's packer and those of its spares count as a team, sharing their deliveries evenly, and only the working carriers share the carriers' load. To find the rate that lasts, give it more parcels.
 
 A sweep refuses a manifest in which more than `--max-rejects` percent of the parcels name a chute above `--chutes`, whatever their labels. It says how many do, and the highest chute that's named. `run` just rejects those parcels.
@@ -117,6 +123,7 @@ A sweep tries the same speeds and rates as it does with none broken, and "Carrie
 `--broken` is refused if it names a carrier twice, or one that the loop doesn't have, or leaves none working. For a number that's too high, the message says how many carriers there are. It's also refused if the wave has a parcel over 500 mm and no two adjacent carriers work, since that parcel could never get on. The last carrier is adjacent to carrier 1.
 
 ## Limits
+- **Even with no warning, a longer wave can need a lower rate.** With the odd carriers from 3 to 101 broken, a sweep recommends 800 an hour with no warning, and 400 with `--parcels 200000`.
 - **The machine's dimensions are made up,** so compare them with your own loop's.
   - Carriers are 700 mm apart, center to center. The loop's top speed is 3 m/s, it changes speed by 0.4 m/s each second, and it slips by up to 1%.
   - Parcels are 100 to 1,200 mm long, and one over 500 mm takes two carriers. The belts on the feeds and the carriers run at 2 m/s.
@@ -180,5 +187,5 @@ It's proved that a run gives no result if either check finds a fault. That the c
 - **Spares.** A parcel takes the first chute with room, and the lower of a facing pair. The rows of `--by-chute` agree with the ledger and the summary, on generated runs.
 - **Broken carriers.** A feed takes the next free one that works, and a long parcel gets its turn at the only working pair. Their tags are still read.
 - **A manifest's other columns.** They change no answer, and each one that has a heading is named.
-- **The sweep.** The rate that it finds meets the targets, and no higher one does. A rate that comes with no warning holds, to within a tenth, for a wave ten times as long, though [REVIEWS.md](REVIEWS.md) has cases where it doesn't.
+- **The sweep.** The rate that it finds meets the targets, and no higher one does. The line about luck comes just when one of the ten next lower rates misses a target, and its numbers match whole runs at those rates.
 - Measuring, that no feed is starved, that a nudge really centers a parcel, that every parcel leaves the loop in the end, reading a manifest, and the reports.

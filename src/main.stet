@@ -56,11 +56,11 @@ fn answer(given: Options, parcels: [Parcel]) -> Text {
       }
 
       setup = given.setup(parcels)
-      findings = sweep.search(setup, parcels, chosen.targets()) catch MissingChutes(missing) {
+      results = sweep.search(setup, parcels, chosen.targets()) catch MissingChutes(missing) {
         fail Invalid { message: explain(missing, parcels.size) }
       }
 
-      report.capacity(findings)
+      report.capacity(results)
     }
   }
 }

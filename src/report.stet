@@ -3,7 +3,7 @@ import unicode
 import ./machine { Layout, tick_ms, ticks_per_second }
 import ./parcel { Problem }
 import ./simulation { Run }
-import ./sweep { Finding }
+import ./sweep { LowerRates, Results }
 import ./wave { Parcel, ticks_per_hour }
 
 pub fn summary(run: Run) -> Text {
@@ -68,11 +68,11 @@ pub fn by_chute(run: Run, parcels: [Parcel], layout: Layout) -> Text {
   text
 }
 
-pub fn capacity(findings: [Finding]) -> Text {
+pub fn capacity(results: Results) -> Text {
   var rows: List<List<Text>> = [
     ["Speed", "Parcels an hour", "Repeat laps", "Rejected", "Carriers in use", "Limited by"],
   ]
-  for finding in findings {
+  for finding in results.findings {
     figures: List<Text> = if finding.best is some(best) {
       run = best.run
       [
@@ -88,15 +88,20 @@ pub fn capacity(findings: [Finding]) -> Text {
     rows.push([speed_text(finding.speed)] + figures + [finding.limit.text])
   }
 
-  unicode.format_table(rows, [:right, :right, :right, :right, :right]) + "\n" + verdict(findings)
+  unicode.format_table(rows, [:right, :right, :right, :right, :right]) + "\n" + verdict(results)
 }
 
-fn verdict(findings: [Finding]) -> Text {
+fn verdict(results: Results) -> Text {
   (finding, trial) =
-    sweep.recommend(findings) else return "No rate that was tried meets the targets.\n"
+    sweep.recommend(results.findings) else return "No rate that was tried meets the targets.\n"
 
   speed = speed_text(finding.speed)
   var text = "The loop can take {trial.rate.with_commas()} parcels an hour, at {speed}.\n"
+  LowerRates { tries, misses } = results.lower_rates
+  if misses > 0 {
+    text.add("Lower rates missed a target in {misses} of {tries} tries, so this one may be luck.\n")
+  }
+
   if trial.is_flattered {
     text.add("This wave is short enough to pile up, so a longer one may need a lower rate.\n")
   }

@@ -1,5 +1,5 @@
 import ./simulation { Outcome }
-import ./sweep { Trial }
+import ./sweep { Finding, Trial }
 
 test "a summary, worked by hand" {
   run = Run {
@@ -33,6 +33,10 @@ test "a summary, worked by hand" {
     """
 }
 
+fn verdict_on(findings: [Finding]) -> Text {
+  verdict(Results { findings, lower_rates: LowerRates {} })
+}
+
 test "only the recommended speed's overflowing chute is named" {
   run = Run {
     outcomes: [],
@@ -48,8 +52,8 @@ test "only the recommended speed's overflowing chute is named" {
   worse = Finding { speed: 3000, best: trial, limit: :rejects, overflowing: 2 }
   better = Finding { speed: 2000, best: Trial { ..trial, rate: 200 }, limit: :rejects }
   advice = "The loop can take 200 parcels an hour, at 2.0 m/s.\n"
-  expect verdict([failed]) == "No rate that was tried meets the targets.\n"
-  expect verdict([failed, better, worse]) == advice
-  expect verdict([failed, Finding { ..better, overflowing: 44 }, worse])
+  expect verdict_on([failed]) == "No rate that was tried meets the targets.\n"
+  expect verdict_on([failed, better, worse]) == advice
+  expect verdict_on([failed, Finding { ..better, overflowing: 44 }, worse])
     == "{advice}Above that rate, chute 45 overflows most.\n"
 }

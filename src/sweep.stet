@@ -9,6 +9,9 @@ const speeds: List<CruisingSpeed> = [1000, 1500, 2000, 2500, 3000]
 // Rates are tried in steps of this many parcels an hour.
 const rate_step = 100
 
+// How many of the rates just below the recommended one are tried too.
+const lower_steps = 10
+
 pub data Targets {
   max_wait: Size,        // in ticks
   max_rejects: Percent,  // of the wave, not counting parcels that no sorter could deliver
@@ -29,13 +32,19 @@ pub data Finding {
   overflowing: Size? = none,  // if that's rejects, the chute that overflows most at that rate
 }
 
+// How the rates just below the recommended one did, at its speed. If any missed a target, the
+// recommended one may have met them by luck.
+pub data LowerRates { tries: Size = 0, misses: Size = 0 }
+
+pub data Results { findings: List<Finding>, lower_rates: LowerRates }
+
 pub data MissingChutes {
   strays: Size,   // how many parcels have no chute on the loop
   highest: Size,  // the highest chute that any parcel names, counting from 0
 }
 
 // Each speed is searched on a core of its own. They take the place of the setup's speed.
-pub fn search(setup: Setup, parcels: [Parcel], targets: Targets) -> List<Finding> {
+pub fn search(setup: Setup, parcels: [Parcel], targets: Targets) -> Results {
   // It fails just when over max_rejects percent of the parcels have no chute.
   claim fails
     == (parcels.count(parcel => parcel.chute >= setup.conditions.layout.chutes) * 100_00
@@ -48,7 +57,23 @@ pub fn search(setup: Setup, parcels: [Parcel], targets: Targets) -> List<Finding
     fail MissingChutes { strays, highest: highest.chute }
   }
 
-  parallel.map(speeds, speed => search_speed(Setup { ..setup, speed }, parcels, targets))
+  findings = parallel.map(speeds, speed => search_speed(Setup { ..setup, speed }, parcels, targets))
+  lower_rates = if recommend(findings) is some((finding, trial)) {
+    try_lower_rates(Setup { ..setup, speed: finding.speed }, parcels, targets, trial.rate)
+  } else {
+    LowerRates {}
+  }
+
+  Results { findings, lower_rates }
+}
+
+fn try_lower_rates(setup: Setup, parcels: [Parcel], targets: Targets, rate: Rate) -> LowerRates {
+  tries = min(lower_steps, (rate - 1) / rate_step)
+  missed = parallel.filled_by(tries, index => {
+    run_within(setup, parcels, targets, rate - (index + 1) * rate_step) is none
+  })
+
+  LowerRates { tries, misses: missed.count(is_miss => is_miss) }
 }
 
 // A rate can miss a target by chance where a higher one meets it, so this can't bisect. It tries
@@ -97,14 +122,18 @@ fn best_trial(setup: Setup, parcels: [Parcel], targets: Targets, top: Int) -> Tr
 
   for steps in reverse 1..=top {
     rate = steps * rate_step
-    run = simulation.run_unless(setup, parcels, rate, plant => {
-      targets.missed_by(plant.avoidable_rejects, parcels.size, plant.longest_wait) is not none
-    }) else continue
-
+    run = run_within(setup, parcels, targets, rate) else continue
     return Trial { rate, run, is_flattered: is_flattered(setup, run, rate) }
   }
 
   none
+}
+
+// Returns none as soon as the run has missed a target.
+fn run_within(setup: Setup, parcels: [Parcel], targets: Targets, rate: Rate) -> Run? {
+  simulation.run_unless(setup, parcels, rate, plant => {
+    targets.missed_by(plant.avoidable_rejects, parcels.size, plant.longest_wait) is not none
+  })
 }
 
 fn Targets.is_too_many(self, rejects: Int, parcels: Size) -> Bool {

@@ -75,7 +75,7 @@ test "the rate that's found is the highest that meets the targets, whatever chan
 test "each speed is tried with the rest of the setup as it was given" {
   setup = Setup { ..small(1), max_repeat_laps: 3 }
   parcels = [Parcel { length: 300, chute: 0, label: :damaged }]
-  findings = search(setup, parcels, Targets { max_wait: 1000, max_rejects: 0 })
+  findings = search(setup, parcels, Targets { max_wait: 1000, max_rejects: 0 }).findings
   expect findings.map(finding => finding.speed) == [1000, 1500, 2000, 2500, 3000]
   for finding in findings {
     best = finding.best else panic("one parcel never has to queue")
@@ -97,6 +97,14 @@ test "a run is given up one tick past the longest wait that's allowed, and no so
   max_wait = each(wait - 1, wait)
   finding = search_speed(small(1), parcels, Targets { max_wait, max_rejects: 0 })
   expect (finding.best is none) == (max_wait < wait)
+}
+
+test "ten lower rates are tried, or as many as there are down to 100" {
+  (rate, tries) = each((100, 0), (200, 1), (1000, 9), (1100, 10), (1200, 10))
+  (max_wait, misses) = each((1000, 0), (0, tries))
+  parcels = [Parcel { length: 300, chute: 0 }]
+  expect try_lower_rates(small(1), parcels, Targets { max_wait, max_rejects: 0 }, rate)
+    == LowerRates { tries, misses }
 }
 
 test "the lowest rate is found if it's the only one that a packer can keep up with" {

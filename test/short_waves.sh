@@ -1,6 +1,7 @@
 #!/bin/sh
-# A rate that a sweep recommends with no warning has to hold for a wave ten times as long, to within
-# a tenth. This tries each place where parcels can pile up: the feeds, the chutes and the loop.
+# Checks the pile-up warning at each place where parcels can pile up: the feeds, the chutes and the
+# loop. For these waves, a rate that comes without it has to hold for one ten times as long, to
+# within a tenth. README.md has a wave for which it doesn't.
 set -eu
 
 # Prints a manifest of $1 parcels for eight chutes. Chute 1 gets $2 in each 100 beyond its share.
