@@ -829,3 +829,18 @@ test "a sweep says how many of the ten next lower rates miss a target, if any do
     expect output.count("luck") == Int(misses > 0)
   })
 }
+
+fn spanning(line: Int) -> Text {
+  "sorter: the row on line {line} spans several lines, so check its quotes\n"
+}
+
+test "ditto marks that swallow a parcel are pointed out" with scenarios {
+  text = "length_mm,chute,note\n300,1,gift\n300,2,\"\n300,3,\"\n300,4,\n"
+  rows = "1,300,1,delivered,,0,1680\n2,300,2,delivered,,0,1560\n3,300,4,delivered,,0,1720\n"
+  stderr = "sorter: ignored columns: note\n{spanning(3)}"
+  with_tool(() => {
+    expect run_on(text, "run --ledger") == CommandResult { stdout: ledger_heading + rows, stderr }
+    result = run_on(text, "sweep")
+    expect result == CommandResult { stdout: result.stdout, stderr }
+  })
+}
