@@ -369,7 +369,8 @@ test "other columns change no answer, and each heading is named once" (
     }
   }
 
-  stderr = if named.is_empty() { "" } else { "sorter: ignored columns: {named.join(", ")}\n" }
+  var stderr = if named.is_empty() { "" } else { "sorter: ignored columns: {named.join(", ")}\n" }
+  if columns.any(column => column.3 == :line_break) { stderr.add(spanning(1)) }
   command = if is_sweep { "sweep {small}" } else { "run {small} --ledger" }
   with_tool(() => {
     plain = run_on("length_mm,chute,label\n300,1,damaged\n1100,2,\n", command)
@@ -842,5 +843,51 @@ test "ditto marks that swallow a parcel are pointed out" with scenarios {
     expect run_on(text, "run --ledger") == CommandResult { stdout: ledger_heading + rows, stderr }
     result = run_on(text, "sweep")
     expect result == CommandResult { stdout: result.stdout, stderr }
+  })
+}
+
+// A cell as it's typed, and whether it has a line break inside.
+table Note | typed: Str          | has_break: Bool {
+  empty    | ""                  | false
+  plain    | "gift"              | false
+  quoted   | `"12"", thin"`      | false
+  address  | "\"1 Elm\nYork\""   | true
+  crlf     | "\"1 Elm\r\nYork\"" | true
+  lone_cr  | "\"1 Elm\rYork\""   | true
+  ditto    | "\"\n,300,2,\""     | true
+  gap      | "\"\n\n, \n\""      | true
+}
+
+// The cells of two columns that have no heading, and whether an empty line comes before the row.
+data NotedRow { first: Note, last: Note, follows_gap: Bool }
+
+test "the first row that spans several lines is named, once, and no other is" (
+  rows: List<NotedRow>,
+  is_crlf: Bool,
+) with scenarios {
+  ending = if is_crlf { "\r\n" } else { "\n" }
+  var text = ",length_mm,chute,{ending}", stderr = ""
+  for each_row in rows {
+    if each_row.follows_gap { text.add(ending) }
+    if stderr == "" and (each_row.first.has_break or each_row.last.has_break) {
+      stderr = spanning(text.count("\n") + 1)
+    }
+
+    text.add("{each_row.first.typed},300,1,{each_row.last.typed}{ending}")
+  }
+
+  with_tool(() => {
+    plain = run_on("length_mm,chute\n" + "300,1\n".repeat(rows.size), "run {small} --ledger")
+    expect run_on(text, "run {small} --ledger") == CommandResult { stdout: plain.stdout, stderr }
+  })
+}
+
+test "a row that spans lines is named if the manifest was read, whatever happens next"
+    with scenarios {
+  (last, is_read) = each(("300,45,", true), ("99,1,", false), ("300,1,\"", false))
+  with_tool(() => {
+    result = run_on("length_mm,chute,\n300,1,\"a\nb\"\n{last}\n", "sweep")
+    expect result.exit_code == 2 and result.stdout == ""
+    expect result.stderr.starts_with(spanning(2)) == is_read
   })
 }
