@@ -48,3 +48,4 @@
 - With `--manifest`, the options that make up parcels are ignored.
 - A manifest's row of empty cells is skipped. One with only an ignored cell filled in is refused, as a parcel with no length.
 - Ignored headings that differ only in spaces around them or in ASCII capitals are one name, which is shown as it's first written, without those spaces. One that isn't a plain word is quoted, with any line break escaped, and is cut short after 1,000 bytes. The line is printed even if the command is then refused for another reason.
+- The line about a row that spans several lines is for an LF or a CR in any cell, even a heading or an ignored cell. It comes after any line about ignored columns. Like that one, it's printed once the whole manifest has been read, even if the command is then refused.

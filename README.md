@@ -63,6 +63,10 @@ A second `length_mm`, `chute` or `label` column is refused. Other columns are ig
 
     sorter: ignored columns: "Order No", labels
 
+A quoted cell can have a line break, as an address may. But two stray quotes, such as ditto marks, make one cell of all the rows between them, and those parcels are never run. So if any cell has a line break, a line on standard error says where the first such row starts.
+
+    sorter: the row on line 3 spans several lines, so check its quotes
+
 A million parcels take about 3 seconds and 120 MB to run. The exit code is 2 for a wrong option or manifest.
 
 ## Finding a busy chute, and relieving it
@@ -187,5 +191,6 @@ It's proved that a run gives no result if either check finds a fault. That the c
 - **Spares.** A parcel takes the first chute with room, and the lower of a facing pair. The rows of `--by-chute` agree with the ledger and the summary, on generated runs.
 - **Broken carriers.** A feed takes the next free one that works, and a long parcel gets its turn at the only working pair. Their tags are still read.
 - **A manifest's other columns.** They change no answer, and each one that has a heading is named.
+- **A manifest's line breaks.** The first row with one inside a cell is named, by the line on which it starts.
 - **The sweep.** The rate that it finds meets the targets, and no higher one does. The line about luck comes just when one of the ten next lower rates misses a target, and its numbers match whole runs at those rates.
 - Measuring, that no feed is starved, that a nudge really centers a parcel, that every parcel leaves the loop in the end, reading a manifest, and the reports.

@@ -28,6 +28,10 @@ fn read_manifest(path: Path) -> List<Parcel> {
     Log.line(line)
   }
 
+  if manifest.first_multiline_row(text) is some(line) {
+    Log.line("sorter: the row on line {line} spans several lines, so check its quotes")
+  }
+
   parcels
 }
 

@@ -46,6 +46,17 @@ pub fn ignored_columns(text: Str) -> List<Text> {
   ignored
 }
 
+// The line on which the first row with a line break in a cell starts. That's valid CSV, but it's
+// also how two stray quotes swallow the rows between them.
+pub fn first_multiline_row(text: Str) -> Size? {
+  var reader = csv.reader(text, ',')
+  while reader.next() {
+    if reader.row.any(cell => cell.has('\n') or cell.has('\r')) { return reader.line }
+  }
+
+  none
+}
+
 // The headings without their padding, and the line that they're on. An empty file has none.
 fn read_header(text: Str) -> (List<Text>, Size) {
   var reader = csv.reader(text, ',')
