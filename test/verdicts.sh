@@ -34,3 +34,16 @@ expect_sweep --max-wait 5s <<END
 The loop can take 8,700 parcels an hour, at 3.0 m/s.
 Lower rates missed a target in 5 of 10 tries, so this one may be luck.
 END
+
+# At the next rate up, 402 rejects count against the target, and just one is "chute full".
+expect_sweep --repeat-laps 0 --max-rejects 2 <<END
+  Speed  Parcels an hour  Repeat laps  Rejected  Carriers in use  Limited by
+1.0 m/s            4,200            0     2.97%           93.59%  rejects
+1.5 m/s            6,700            0     2.90%           99.25%  queue at the feeds
+2.0 m/s            8,600            0     2.88%           95.84%  rejects
+2.5 m/s           10,900            0     2.91%           97.14%  rejects
+3.0 m/s           11,700            0     2.90%           86.95%  rejects
+
+The loop can take 11,700 parcels an hour, at 3.0 m/s.
+Lower rates missed a target in 8 of 10 tries, so this one may be luck.
+END
