@@ -831,6 +831,30 @@ test "a sweep says how many of the ten next lower rates miss a target, if any do
   })
 }
 
+test "a sweep only names a chute if full ones cause at least half of the rejects that count" (
+  gamble: Gamble,
+) with scenarios {
+  set_time_limit(120s)
+  with_tool(() => {
+    output = gamble.sweep()
+    var is_named = false
+    if recommended(output) is some((speed, rate)) and row(output, speed).ends_with("rejects") {
+      (_, rejects) = gamble.run(speed, rate + 100)
+      full = ["1", "2"].map(chute => {
+        rejects.count(parcel => parcel[2] == chute and parcel[4] == "chute full")
+      })
+
+      is_named = 2 * full.sum() >= rejects.size
+      worst = if full[1] > full[0] { 2 } else { 1 }
+      if is_named {
+        expect output.ends_with("\nAbove that rate, chute {worst} overflows most.\n")
+      }
+    }
+
+    expect output.count("overflows") == Int(is_named)
+  })
+}
+
 fn spanning(line: Int) -> Text {
   "sorter: the row on line {line} spans several lines, so check its quotes\n"
 }

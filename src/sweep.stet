@@ -79,6 +79,20 @@ fn try_lower_rates(setup: Setup, parcels: [Parcel], targets: Targets, rate: Rate
 // A rate can miss a target by chance where a higher one meets it, so this can't bisect. It tries
 // each rate from the top down, and gives up on a run as soon as it has missed a target.
 fn search_speed(setup: Setup, parcels: [Parcel], targets: Targets) -> Finding {
+  // A chute is named just when rejects rule out the next rate up, and "chute full" makes up at
+  // least half of those that count against the target.
+  claim if result.limit is :rejects {
+    next = simulation.run(setup, parcels, (result.best?.rate else 0) + 100)
+    full = next.outcomes.count(each => each.fate == :rejected(:chute_full))
+    hopeless = parcels.count(parcel => {
+      parcel.label is not :clear or parcel.chute >= setup.conditions.layout.chutes
+    })
+
+    (result.overflowing is not none) == (2 * full >= next.rejected() - hopeless)
+  } else {
+    result.overflowing is none
+  }
+
   top = setup.speed * machine.mm * 3600 / machine.pitch / rate_step
   best = best_trial(setup, parcels, targets, top)
 

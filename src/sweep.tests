@@ -60,12 +60,14 @@ test "the rate that's found is the highest that meets the targets, whatever chan
     limit = missed_target(run, parcels, 2, targets)
     expect (limit is none) == (rate == found_rate)
     if rate == found_rate + 100 {
-      var full = [0, 0]
+      var full = [0, 0], counted = 0
       for index, outcome in run.outcomes {
         if outcome.fate == :rejected(:chute_full) { full[parcels[index].chute] += 1 }
+        is_good = parcels[index].label is :clear and parcels[index].chute < 2
+        if is_good and outcome.fate is :rejected(_) { counted += 1 }
       }
 
-      is_named = limit == :rejects and full != [0, 0]
+      is_named = limit == :rejects and 2 * full.sum() >= counted
       expect limit == finding.limit
       expect finding.overflowing == if is_named { Size(Int(full[1] > full[0])) } else { none }
     }
