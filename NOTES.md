@@ -43,7 +43,7 @@
 - The line about luck comes straight after the recommended rate, and says "tries" even of one. A recommended rate of 100 has no lower ones, so it never gets that line.
 - For the pile-up warning, a chute's packer and those of its spares are one team, and share their deliveries evenly. A share isn't rounded to whole parcels.
 - For the pile-up warning, the time that the carriers need is multiplied by the number of all carriers, and divided by the number that work. Only the result is rounded, down to a 5 ms tick.
-- If the recommended speed is limited by rejects, and its next rate up rejects any parcel as "chute full", a sweep ends by naming the chute with the highest `rejected_full` in that run, and the lowest in a tie. A sweep that recommends nothing names no chute.
+- If the recommended speed is limited by rejects, and "chute full" makes up at least half of those that count against `--max-rejects` at its next rate up, a sweep ends by naming the chute with the highest `rejected_full` in that run, and the lowest in a tie. Parcels with a bad label or no chute don't count. A sweep that recommends nothing names no chute.
 - The parcels with no chute that a sweep does accept show in its "Rejected" column, but use up none of `--max-rejects`.
 - With `--manifest`, the options that make up parcels are ignored.
 - A manifest's row of empty cells is skipped. One with only an ignored cell filled in is refused, as a parcel with no length.

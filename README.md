@@ -77,7 +77,7 @@ This wave has 20,000 parcels for 48 chutes, and 14% of them are for chute 45.
     The loop can take 2,600 parcels an hour, at 1.0 m/s.
     Above that rate, chute 45 overflows most.
 
-A sweep ends with that line when rejects limit the speed that it recommends, and the next rate up rejects any parcel as "chute full". To see every chute at the rate that you want, use `run --by-chute`. It prints CSV in place of the summary, and can't be used with `--ledger`.
+A sweep ends with that line when rejects limit the speed that it recommends, and at the next rate up, "chute full" at all chutes together makes up at least half of the rejects that count against `--max-rejects`. To see every chute at the rate that you want, use `run --by-chute`. It prints CSV in place of the summary, and can't be used with `--ledger`.
 
     $ tmp/sorter run --manifest tmp/busy.csv --chutes 48 --rate 10500 --by-chute | sed -n '1p;45,47p'
     chute,serves,delivered,turned_away,rejected_full
@@ -174,7 +174,8 @@ Those three are proved separately, each for one tick or one order. That they add
 
 **The reports.** These are about the figures. Printing them is only tested.
 - Each chute's `delivered` and `rejected_full` match the parcels' recorded fates. They add up to the number delivered and the number rejected as "chute full". `turned_away` over a whole run is only tested.
-- The chute that overflows most is the one with the highest `rejected_full`, and the lowest numbered in a tie. That a sweep takes those counts from the right speed and rate is only tested.
+- At each speed, a chute is picked as overflowing just when rejects are the limit, and "chute full" makes up at least half of those that count at the next rate up.
+- The chute that overflows most is the one with the highest `rejected_full`, and the lowest numbered in a tie. That the one a sweep prints comes from the right speed and rate is only tested.
 - A sweep gives no answer if more than `--max-rejects` percent of the parcels have no chute on the loop. Its search never refuses a smaller share.
 - At each speed, the pile-up warning is judged at the very rate that's found. The rule for the warning is only tested.
 

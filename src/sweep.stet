@@ -29,7 +29,7 @@ pub data Finding {
   speed: CruisingSpeed,
   best: Trial?,               // none if even the lowest rate misses a target
   limit: Limit,               // what rules out the next rate up
-  overflowing: Size? = none,  // if that's rejects, the chute that overflows most at that rate
+  overflowing: Size? = none,  // if that's largely full chutes, the one that overflows most
 }
 
 // How the rates just below the recommended one did, at its speed. If any missed a target, the
@@ -106,12 +106,11 @@ fn search_speed(setup: Setup, parcels: [Parcel], targets: Targets) -> Finding {
   chutes = setup.conditions.layout.chutes
   limit = missed_target(run, parcels, chutes, targets)
     else panic("a run is only given up once it has missed a target")
-  overflowing = if limit is :rejects {
-    overflows_most(run.rejected_full(parcels, chutes))
-  } else {
-    none
-  }
 
+  // Another packer would be no help if most of the rejects have other causes.
+  rejected_full = run.rejected_full(parcels, chutes)
+  is_overflow = 2 * rejected_full.sum() >= avoidable_rejects(run, parcels, chutes)
+  overflowing = if limit is :rejects and is_overflow { overflows_most(rejected_full) } else { none }
   Finding { speed: setup.speed, best, limit, overflowing }
 }
 
@@ -160,8 +159,12 @@ fn Targets.missed_by(self, avoidable_rejects: Int, parcels: Size, longest_wait: 
 }
 
 fn missed_target(run: Run, parcels: [Parcel], chutes: Int, targets: Targets) -> Limit? {
-  hopeless = parcels.count(parcel => not parcel.is_deliverable(chutes))
-  targets.missed_by(run.rejected() - hopeless, parcels.size, run.longest_wait())
+  targets.missed_by(avoidable_rejects(run, parcels, chutes), parcels.size, run.longest_wait())
+}
+
+// The rejects that count against the target.
+fn avoidable_rejects(run: Run, parcels: [Parcel], chutes: Int) -> Int {
+  run.rejected() - parcels.count(parcel => not parcel.is_deliverable(chutes))
 }
 
 // The speed that takes the highest rate, and the slowest one if there's a tie.
