@@ -42,6 +42,16 @@ fn answer(given: Options, parcels: [Parcel]) -> Text {
       <= chosen.max_rejects.units * parcels.size
   }
 
+  // A sweep of 100,000 parcels or more gives notice before it searches. No other command does, and
+  // nor does one that's refused.
+  claim before sweep.search(_, searched, _) {
+    searched.size < 100_000
+      or Log.line("sorter: a sweep of this many parcels can take minutes") called
+  }
+
+  claim Log.line.calls.size
+    == Int(succeeds and given.command is :sweep(_) and parcels.size >= 100_000)
+
   match given.command {
     :run(chosen) => {
       setup = given.setup(parcels, chosen)
