@@ -40,6 +40,7 @@
 - A `--change` starts about 5 seconds after it's asked for, and ramps at 0.4 m/s each second. Below about 0.5 m/s, merges and discharges can't be timed, so the first and last speeds have to be at least that. "loop position unsure" covers those discharges too.
 - "Carriers in use" is the share of carriers that leave the last feed loaded, over the whole run. A broken carrier counts as an empty one.
 - A sweep tries 1 to 3 m/s in steps of 0.5, and each rate in steps of 100 an hour, from the top down, with one seed. The top rate is that at which carriers pass, broken or not. Of speeds that tie, it recommends the slowest.
+- A sweep's notice that it can take minutes goes by the parcels in its wave, so by a manifest's rows if it has one. It comes after any lines about the manifest.
 - The line about luck comes straight after the recommended rate, and says "tries" even of one. A recommended rate of 100 has no lower ones, so it never gets that line.
 - For the pile-up warning, a chute's packer and those of its spares are one team, and share their deliveries evenly. A share isn't rounded to whole parcels.
 - For the pile-up warning, the time that the carriers need is multiplied by the number of all carriers, and divided by the number that work. Only the result is rounded, down to a 5 ms tick.

@@ -28,6 +28,11 @@ A short wave can pile up in the queue, on the loop or in the chutes, at a rate t
 
 A sweep refuses a manifest in which more than `--max-rejects` percent of the parcels name a chute above `--chutes`, whatever their labels. It says how many do, and the highest chute that's named. `run` just rejects those parcels.
 
+## Which sweeps are slow?
+A sweep of 100,000 parcels or more that isn't refused says this on standard error, before it starts searching.
+
+    sorter: a sweep of this many parcels can take minutes
+
 ## What happens to the parcels?
 `run` tries one speed and rate. This one stops the loop for a minute.
 
@@ -176,7 +181,8 @@ Those three are proved separately, each for one tick or one order. That they add
 - Each chute's `delivered` and `rejected_full` match the parcels' recorded fates. They add up to the number delivered and the number rejected as "chute full". `turned_away` over a whole run is only tested.
 - At each speed, a chute is picked as overflowing just when rejects are the limit, and "chute full" makes up at least half of those that count at the next rate up.
 - The chute that overflows most is the one with the highest `rejected_full`, and the lowest numbered in a tie. That the one a sweep prints comes from the right speed and rate is only tested.
-- A sweep gives no answer if more than `--max-rejects` percent of the parcels have no chute on the loop. Its search never refuses a smaller share.
+- A sweep gives no answer if more than `--max-rejects` percent of the parcels have no chute on the loop. That check never refuses a smaller share.
+- A sweep of 100,000 parcels or more says that it can take minutes, once, before it searches. A shorter one, one that's refused and a run never do.
 - At each speed, the pile-up warning is judged at the very rate that's found. The rule for the warning is only tested.
 
 ## What's checked on every run

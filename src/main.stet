@@ -11,6 +11,9 @@ import ./simulation
 import ./sweep { MissingChutes }
 import ./wave { Mix, Parcel }
 
+// A sweep of this many parcels or more says that it may be slow.
+const long_wave = 100_000
+
 fn load_wave(given: Options) -> List<Parcel> {
   if given.manifest is some(file) { return read_manifest(file.path()) }
   mix = Mix { long: given.long, bad_labels: given.bad_labels }
@@ -70,11 +73,16 @@ fn answer(given: Options, parcels: [Parcel]) -> Text {
       }
 
       setup = given.setup(parcels)
-      results = sweep.search(setup, parcels, chosen.targets()) catch MissingChutes(missing) {
+      targets = chosen.targets()
+      sweep.check_chutes(setup, parcels, targets) catch MissingChutes(missing) {
         fail Invalid { message: explain(missing, parcels.size) }
       }
 
-      report.capacity(results)
+      if parcels.size >= long_wave {
+        Log.line("sorter: a sweep of this many parcels can take minutes")
+      }
+
+      report.capacity(sweep.search(setup, parcels, targets))
     }
   }
 }

@@ -43,20 +43,23 @@ pub data MissingChutes {
   highest: Size,  // the highest chute that any parcel names, counting from 0
 }
 
-// Each speed is searched on a core of its own. They take the place of the setup's speed.
-pub fn search(setup: Setup, parcels: [Parcel], targets: Targets) -> Results {
+// Strays load no packer and don't count against the targets, so many would inflate the rate that
+// a search finds.
+pub fn check_chutes(setup: Setup, parcels: [Parcel], targets: Targets) {
   // It fails just when over max_rejects percent of the parcels have no chute.
   claim fails
     == (parcels.count(parcel => parcel.chute >= setup.conditions.layout.chutes) * 100_00
       > targets.max_rejects.units * parcels.size)
 
-  // Strays load no packer and don't count against the targets, so many would inflate the rate.
   strays = parcels.count(parcel => parcel.chute >= setup.conditions.layout.chutes)
   if targets.is_too_many(strays, parcels.size) {
     highest = parcels.max_by(parcel => parcel.chute) else panic("there's at least one stray")
     fail MissingChutes { strays, highest: highest.chute }
   }
+}
 
+// Each speed is searched on a core of its own. They take the place of the setup's speed.
+pub fn search(setup: Setup, parcels: [Parcel], targets: Targets) -> Results {
   findings = parallel.map(speeds, speed => search_speed(Setup { ..setup, speed }, parcels, targets))
   lower_rates = if recommend(findings) is some((finding, trial)) {
     try_lower_rates(Setup { ..setup, speed: finding.speed }, parcels, targets, trial.rate)
