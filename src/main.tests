@@ -928,3 +928,18 @@ test "a row that spans lines is named if the manifest was read, whatever happens
     expect result.stderr.starts_with(spanning(2)) == is_read
   })
 }
+
+test "rows of spaces and tabs are skipped, even above the header" with scenarios {
+  text = ",\n \nlength_mm, chute\n300, 1\n, \n  \n,\t, ,,\n300, 2\n , \n"
+  stdout = "{ledger_heading}1,300,1,delivered,,0,1680\n2,300,2,delivered,,0,1560\n"
+  with_tool(() => {
+    expect run_on(text, "run --ledger") == CommandResult { stdout }
+  })
+}
+
+test "a message's line number counts the blank rows" with scenarios {
+  with_tool(() => {
+    result = run_on(",\nlength_mm,chute,note\n300,1,\n, ,\n, ,gift\n300,2,\n", "run --ledger")
+    expect result.exit_code == 2 and result.stdout == "" and result.stderr.contains("line 5")
+  })
+}
