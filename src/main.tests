@@ -943,3 +943,57 @@ test "a message's line number counts the blank rows" with scenarios {
     expect result.exit_code == 2 and result.stdout == "" and result.stderr.contains("line 5")
   })
 }
+
+table BlankCell | typed: Str {
+  empty         | ""
+  space         | " "
+  tabs          | "\t \t"
+  quoted        | `""`
+  quoted_space  | "\" \t\""
+}
+
+// It goes before the manifest's row with this index, or at the end.
+data BlankRow { before: Few, first: BlankCell, others: List<BlankCell> }
+
+// A manifest's last row, and whether it's refused.
+table LastRow | typed: Str         | is_refused: Bool {
+  good        | "450,2,"           | false
+  address     | "450,2,\"\n, \n\"" | false
+  only_note   | " , ,gift"         | true
+  only_break  | ",,\"\n\""         | true
+  wide_space  | "\u{a0},,"         | true
+  short       | "450,2"            | true
+  bare_quote  | "450,2,12\""       | true
+}
+
+test "blank rows change nothing but the line numbers in messages" (
+  blanks: List<BlankRow>,
+  last: LastRow,
+  is_crlf: Bool,
+  has_mark: Bool,
+  is_ended: Bool,
+) with scenarios {
+  rows = ["length_mm,chute,note", "300,1,gift", "1100,4,", last.typed]
+  var lines = List<Text>(), last_line = 0
+  for index in 0..=rows.size {
+    for blank in blanks.filter(blank => min(blank.before, rows.size) == index) {
+      lines.push(([blank.first] + blank.others).map(cell => cell.typed).join(","))
+    }
+
+    if rows.get(index) is some(filled) {
+      lines.push(filled)
+      last_line = lines.size
+    }
+  }
+
+  ending = if is_crlf { "\r\n" } else { "\n" }
+  var text = if has_mark { "\u{feff}" } else { "" }
+  text.add(lines.join(ending))
+  if is_ended { text.add(ending) }
+  with_tool(() => {
+    plain = run_on(rows.join("\n"), "run {small} --ledger")
+    expect (plain.exit_code == 2) == last.is_refused
+    expect run_on(text, "run {small} --ledger")
+      == CommandResult { ..plain, stderr: plain.stderr.replace("line 4", "line {last_line}") }
+  })
+}

@@ -85,3 +85,17 @@ test "a row of empty cells is skipped, but not one with only an ignored cell fil
   row = each(",,A1,", ",,,A1")
   expect parse("length_mm,chute,id,id\n{row}\n") fails csv.RecordError { line: 2, .. }
 }
+
+test "a wrong header is refused on its own line, below any blank rows" {
+  header = each("length_mm,note", "length_mm,chute,Chute")
+  expect parse(", ,\n\t\n{header}\n") fails csv.RecordError { column: "chute", line: 3, .. }
+}
+
+test "a manifest of blank rows has no header" {
+  text = each("", "\n", ",", " ,\n\t\n")
+  expect parse(text) fails csv.RecordError { column: "length_mm", .. }
+}
+
+test "the first mistake is the one that's reported, even if a later row isn't valid CSV" {
+  expect parse("length_mm,chute\n, \n99,1\n3\"00,1\n") fails csv.RecordError { line: 3, .. }
+}
