@@ -19,6 +19,7 @@
 13. A broken carrier never gets a parcel or an order.
 14. Without `--broken`, a run's report is what it was before carriers could be broken. So are a sweep's table, its recommended rate and speed, and its pile-up warning.
 15. A rate is never recommended without the line about luck if any of the ten next lower rates misses a target.
+16. Blank rows never change which parcels a manifest holds.
 
 ## Other rules
 - The loop runs up to 1% faster or slower than it's told to, and never by more, even at a crawl.
@@ -47,6 +48,6 @@
 - If the recommended speed is limited by rejects, and "chute full" makes up at least half of those that count against `--max-rejects` at its next rate up, a sweep ends by naming the chute with the highest `rejected_full` in that run, and the lowest in a tie. Parcels with a bad label or no chute don't count. A sweep that recommends nothing names no chute.
 - The parcels with no chute that a sweep does accept show in its "Rejected" column, but use up none of `--max-rejects`.
 - With `--manifest`, the options that make up parcels are ignored.
-- A manifest's row of empty cells is skipped. One with only an ignored cell filled in is refused, as a parcel with no length.
+- A manifest's blank row is skipped whether or not its cells are quoted. One with only an ignored cell filled in, even by a line break, is refused, as a parcel with no length.
 - Ignored headings that differ only in spaces around them or in ASCII capitals are one name, which is shown as it's first written, without those spaces. One that isn't a plain word is quoted, with any line break escaped, and is cut short after 1,000 bytes. The line is printed even if the command is then refused for another reason.
 - The line about a row that spans several lines is for an LF or a CR in any cell, even a heading or an ignored cell. It comes after any line about ignored columns. Like that one, it's printed once the whole manifest has been read, even if the command is then refused.

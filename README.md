@@ -55,7 +55,7 @@ A sweep of 100,000 parcels or more that isn't refused says this on standard erro
     Carriers in use          72.38%
     Longest wait            0:01:02
 
-Both commands make up 20,000 parcels, unless you give them your own, in order of arrival. A length is from 100 to 1,200 mm, and chutes are numbered from 1. The label is optional, and is `clear`, `damaged` or `double`. Capitals don't matter, and nor do spaces around a cell.
+Both commands make up 20,000 parcels, unless you give them your own, in order of arrival. A length is from 100 to 1,200 mm, and chutes are numbered from 1. The label is optional, and is `clear`, `damaged` or `double`. Capitals don't matter, and nor do spaces around a cell. A row whose cells hold nothing but spaces and tabs is skipped, however many cells it has, even above the header. Line numbers in messages still count it.
 
     $ printf 'length_mm,chute,label\n300,1,\n1100,4,\n450,2,damaged\n' > tmp/wave.csv
     $ tmp/sorter run --manifest tmp/wave.csv --ledger
@@ -198,6 +198,7 @@ It's proved that a run gives no result if either check finds a fault. That the c
 - **Spares.** A parcel takes the first chute with room, and the lower of a facing pair. The rows of `--by-chute` agree with the ledger and the summary, on generated runs.
 - **Broken carriers.** A feed takes the next free one that works, and a long parcel gets its turn at the only working pair. Their tags are still read.
 - **A manifest's other columns.** They change no answer, and each one that has a heading is named.
+- **A manifest's blank rows.** They change nothing but the line numbers in messages.
 - **A manifest's line breaks.** The first row with one inside a cell is named, by the line on which it starts.
 - **The sweep.** The rate that it finds meets the targets, and no higher one does. The line about luck comes just when one of the ten next lower rates misses a target, and its numbers match whole runs at those rates.
 - Measuring, that no feed is starved, that a nudge really centers a parcel, that every parcel leaves the loop in the end, reading a manifest, and the reports.

@@ -9,7 +9,7 @@ data Row { length_mm: Length, chute: ChuteNumber, label: Label? }
 
 Row is csv.Csv
 
-// What `trim_cells` takes from around a heading.
+// What `trim_cells` takes from around a cell.
 const padding = ascii_set(" \t")
 
 // Capitals and spaces don't count, or a column headed "Label" would be ignored as an unknown one.
@@ -25,7 +25,7 @@ pub fn parse(text: Str) -> List<Parcel> {
   header_rules = csv.HeaderRules { duplicate_names: :first }
   options = csv.Options { header_rules, max_row_bytes: text.size }
   records = csv.RecordOptions { allow_missing: ["label"], trim_cells: true }
-  rows = csv.decode_with<Row>(text.lower_ascii(), options, records: records)
+  rows = csv.decode_with<Row>(clear_blank_rows(text.lower_ascii()), options, records: records)
   rows.map(row => Parcel {
     length: row.length_mm,
     chute: row.chute - 1,
@@ -57,9 +57,30 @@ pub fn first_multiline_row(text: Str) -> Size? {
   none
 }
 
-// The headings without their padding, and the line that they're on. An empty file has none.
+// The headings without their padding, and the line that they're on. A blank file has none.
 fn read_header(text: Str) -> (List<Text>, Size) {
   var reader = csv.reader(text, ',')
-  _ = reader.next()
-  (reader.row.map(heading => copy heading.trim_chars(padding)), reader.line)
+  while reader.next() {
+    if is_blank(reader.row) { continue }
+    return (reader.row.map(heading => copy heading.trim_chars(padding)), reader.line)
+  }
+
+  ([], reader.line)
 }
+
+// Turns each blank row into an empty line, which the decoder skips but still counts.
+fn clear_blank_rows(take text: Text) -> Text {
+  var reader = csv.reader(text, ','), blank_lines = List<Size>()
+
+  // This stops at invalid CSV. The decoder then reports that, or else an earlier mistake.
+  while (reader.next() catch csv.ParseError(_) { false }) {
+    if is_blank(reader.row) { blank_lines.push(reader.line) }
+  }
+
+  if blank_lines.is_empty() { return text }
+  var lines = text.split('\n').list()
+  for line in blank_lines { lines[line - 1] = "" }
+  lines.join("\n")
+}
+
+fn is_blank(row: [Text]) -> Bool { row.all(cell => cell.trim_chars(padding).is_empty()) }
