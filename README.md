@@ -183,6 +183,7 @@ Those three are proved separately, each for one tick or one order. That they add
 - The chute that overflows most is the one with the highest `rejected_full`, and the lowest numbered in a tie. That the one a sweep prints comes from the right speed and rate is only tested.
 - A sweep gives no answer if more than `--max-rejects` percent of the parcels have no chute on the loop. That check never refuses a smaller share.
 - A sweep of 100,000 parcels or more says that it can take minutes, once, before it searches. A shorter one, one that's refused and a run never do.
+- A sweep counts a miss among the lower rates just when, at the recommended speed, its run of one of the ten next lower rates is given up. That a run is given up just when it misses a target, and the numbers in the line about luck, are only tested.
 - At each speed, the pile-up warning is judged at the very rate that's found. The rule for the warning is only tested.
 
 ## What's checked on every run

@@ -60,6 +60,16 @@ pub fn check_chutes(setup: Setup, parcels: [Parcel], targets: Targets) {
 
 // Each speed is searched on a core of its own. They take the place of the setup's speed.
 pub fn search(setup: Setup, parcels: [Parcel], targets: Targets) -> Results {
+  // No miss is counted just when, at the recommended speed, each of the ten next lower rates down
+  // to 100 meets the targets.
+  claim if recommend(result.findings) is some((finding, trial)) {
+    at_speed = Setup { ..setup, speed: finding.speed }
+    (result.lower_rates.misses == 0) == every steps in 1..=10 {
+      lower = trial.rate - 100 * steps
+      lower < 100 or run_within(at_speed, parcels, targets, lower) is not none
+    }
+  }
+
   findings = parallel.map(speeds, speed => search_speed(Setup { ..setup, speed }, parcels, targets))
   lower_rates = if recommend(findings) is some((finding, trial)) {
     try_lower_rates(Setup { ..setup, speed: finding.speed }, parcels, targets, trial.rate)
@@ -71,7 +81,7 @@ pub fn search(setup: Setup, parcels: [Parcel], targets: Targets) -> Results {
 }
 
 fn try_lower_rates(setup: Setup, parcels: [Parcel], targets: Targets, rate: Rate) -> LowerRates {
-  tries = min(lower_steps, (rate - 1) / rate_step)
+  tries = min(lower_steps, (rate - rate_step) / rate_step)
   missed = parallel.filled_by(tries, index => {
     run_within(setup, parcels, targets, rate - (index + 1) * rate_step) is none
   })
