@@ -33,6 +33,26 @@ A sweep of 100,000 parcels or more that isn't refused says this on standard erro
 
     sorter: a sweep of this many parcels can take minutes
 
+It tries every rate from the top down and skips none, but gives up on a run as soon as it has missed a target. So it's slow when the answer is a low rate or none, since more rates are tried and a low one takes longer to simulate. It's slowest when those runs only miss near their end. These times are on four cores.
+
+| Sweep | Its answer | Time |
+|-|-|-|
+| `sweep` | 12,900 an hour | 0.3 seconds |
+| `sweep --parcels 100000` | 12,800 an hour | 1 second |
+| `sweep --parcels 1000000`, which needs 550 MB | 12,800 an hour | 9 seconds |
+| `sweep --parcels 100000 --repeat-laps 0` | no rate | 30 seconds |
+| `sweep --parcels 200000 --missed 14` | 500 an hour | 1.9 minutes |
+| `sweep --parcels 1000000 --max-wait 3s` | no rate | 2.2 minutes |
+| `sweep --parcels 1000000 --repeat-laps 0` | no rate | 5 minutes |
+| A million parcels that end with a bulk order for one chute | 700 an hour | 8.6 minutes |
+| 2,000 parcels on a huge loop that's mostly broken | no rate | 3.6 minutes |
+
+These are the last two. The huge loop's wave is short, so it gets no notice.
+
+    $ awk 'BEGIN { print "length_mm,chute"; for (i = 0; i < 1000000; i++) print "300," (i < 990000 ? 1 + i % 40 : 7) }' > tmp/late.csv
+    $ tmp/sorter sweep --manifest tmp/late.csv
+    $ tmp/sorter sweep --feeds 64 --chutes 10000 --carriers 100000 --parcels 2000 $(seq -f --broken=%.0f 1 80000)
+
 ## What happens to the parcels?
 `run` tries one speed and rate. This one stops the loop for a minute.
 
