@@ -1,7 +1,7 @@
 # Notes
 
 ## Open questions
-- What should become of a long parcel if `--broken` leaves no two adjacent carriers working? The ticket doesn't say. By rule 2 it could never get on, so it would block its feed and the run would never end. For now, both commands refuse such a wave with exit code 2. A wave of only short parcels still runs.
+None.
 
 ## Rules that must always hold
 1. No carrier is reserved for two parcels.

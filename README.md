@@ -149,10 +149,14 @@ Carriers are numbered from 1, in the order that they pass the tag reader. Carrie
 
 A sweep tries the same speeds and rates as it does with none broken, and "Carriers in use" counts a broken carrier as an empty one. Where the packers are the limit, broken carriers cost less: with `--pack-time 15s`, the same five only take the rate from 9,200 to 9,100.
 
-`--broken` is refused if it names a carrier twice, or one that the loop doesn't have, or leaves none working. For a number that's too high, the message says how many carriers there are. It's also refused if the wave has a parcel over 500 mm and no two adjacent carriers work, since that parcel could never get on. The last carrier is adjacent to carrier 1.
+`--broken` is refused if it names a carrier twice, or one that the loop doesn't have, or leaves none working. For a number that's too high, the message says how many carriers there are.
 
 ## Limits
 - **Even with no warning, a longer wave can need a lower rate.** With the odd carriers from 3 to 101 broken, a sweep recommends 800 an hour with no warning, and 400 with `--parcels 200000`.
+- **A wave with a long parcel is refused if no two adjacent carriers work,** since a parcel over 500 mm could then never get on. The last carrier is adjacent to carrier 1. A wave of only short parcels still runs.
+- **A manifest must be UTF-8 and valid CSV, even in ignored columns.** So a Latin-1 export is refused for an accent in a customer's name, and `12" pizza` has to be written `"12"" pizza"`.
+- **A column with no heading is ignored in silence,** whatever its cells hold.
+- **More feeds make a longer loop, and can lower the rate at low speeds.** At 1.0 m/s, `sweep --feeds 64` finds 3,800 an hour, where 6 feeds take 4,300.
 - **The machine's dimensions are made up,** so compare them with your own loop's.
   - Carriers are 700 mm apart, center to center. The loop's top speed is 3 m/s, it changes speed by 0.4 m/s each second, and it slips by up to 1%.
   - Parcels are 100 to 1,200 mm long, and one over 500 mm takes two carriers. The belts on the feeds and the carriers run at 2 m/s.
@@ -203,7 +207,7 @@ Those three are proved separately, each for one tick or one order. That they add
 - The chute that overflows most is the one with the highest `rejected_full`, and the lowest numbered in a tie. That the one a sweep prints comes from the right speed and rate is only tested.
 - A sweep gives no answer if more than `--max-rejects` percent of the parcels have no chute on the loop. That check never refuses a smaller share.
 - A sweep of 100,000 parcels or more says that it can take minutes, once, before it searches. A shorter one, one that's refused and a run never do.
-- A sweep counts a miss among the lower rates just when, at the recommended speed, its run of one of the ten next lower rates is given up. That a run is given up just when it misses a target, and the numbers in the line about luck, are only tested.
+- A sweep counts a miss among the lower rates just when, at the recommended speed, its run of one of the ten next lower rates is given up. Which speed is recommended, that a run is given up just when it misses a target, and the numbers in the line about luck are only tested.
 - At each speed, the pile-up warning is judged at the very rate that's found. The rule for the warning is only tested.
 
 ## What's checked on every run

@@ -997,3 +997,12 @@ test "blank rows change nothing but the line numbers in messages" (
       == CommandResult { ..plain, stderr: plain.stderr.replace("line 4", "line {last_line}") }
   })
 }
+
+test "a manifest has to be UTF-8 and valid CSV, even in an ignored column" with scenarios {
+  (note, complaint) = each((concat(["Zo", [u8(0xeb)]]), "UTF-8"), (concat([`12" pizza`]), "line 2"))
+  with_tool(() => {
+    write_file("given.csv", concat(["length_mm,chute,note\n300,1,", note]))
+    result = run_command("run --manifest given.csv")
+    expect result.exit_code == 2 and result.stdout == "" and result.stderr.contains(complaint)
+  })
+}
