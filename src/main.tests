@@ -855,19 +855,6 @@ test "a sweep only names a chute if full ones cause at least half of the rejects
   })
 }
 
-test "a long sweep that's refused gives no notice" with scenarios {
-  (options, complaint) = each(
-    ("--manifest strays.csv", "no chute for 100000"),
-    ("--parcels 100000 --broken 104", "the loop has 103 carriers"),
-  )
-  with_tool(() => {
-    write_file("strays.csv", "length_mm,chute\n" + "300,41\n".repeat(100_000))
-    result = run_command("sweep {options}")
-    expect result.exit_code == 2 and result.stdout == ""
-    expect result.stderr.contains(complaint) and not result.stderr.contains("minutes")
-  })
-}
-
 fn spanning(line: Int) -> Text {
   "sorter: the row on line {line} spans several lines, so check its quotes\n"
 }

@@ -34,6 +34,20 @@ ignored="sorter: ignored columns: id"
 expect_errors "$ignored" sweep --manifest short.csv --parcels 100000
 expect_errors "$(printf '%s\n' "$ignored" "$notice")" sweep --manifest long.csv
 
+# Checks that a sweep with the remaining options is refused, saying $1, and gives no notice.
+expect_refusal() {
+  complaint=$1
+  shift
+  code=0
+  "$PROGRAM" sweep "$@" > out 2> errors || code=$?
+  [ "$code" = 2 ] && [ ! -s out ] && grep -q "$complaint" errors && ! grep -q minutes errors ||
+    { echo "$*: exit code $code, and standard error has '$(cat errors)'"; exit 1; }
+}
+
+awk 'BEGIN { print "length_mm,chute"; for (i = 0; i < 100000; i++) print "300,41" }' > strays.csv
+expect_refusal "no chute for 100000" --manifest strays.csv
+expect_refusal "the loop has 103 carriers" --parcels 100000 --broken 104
+
 # This one would take minutes, so it's stopped once the notice has come.
 mkfifo pipe
 timeout 30 "$PROGRAM" sweep --parcels 1000000 --repeat-laps 0 > out 2> pipe &
