@@ -14,9 +14,18 @@ const sample = """
   200,9,
   """
 
-fn with_tool(scene: fn()) {
-  files = [("wave.csv", sample.bytes), ("bad.csv", "length_mm,chute\n1500,1\n".bytes)]
-  scenarios.run(main, autostart: false, files: files, scene)
+fn with_tool(scene: fn()) { scenarios.run(main, autostart: false, scene) }
+
+// Runs the command on this manifest, with no readings missed.
+fn run_on(manifest: [u8], command: Str) -> CommandResult {
+  write_file("given.csv", manifest)
+  run_command("{command} --manifest given.csv --missed 0")
+}
+
+// A refused command exits with 2, gives no answer, and says what's wrong on standard error.
+fn expect_refusal(result: CommandResult, complaint: Str) {
+  expect result.exit_code == 2 and result.stdout == ""
+  expect result.stderr.contains(complaint)
 }
 
 const small = "--feeds 2 --chutes 4"
@@ -60,7 +69,7 @@ test "the later of two changes wins, even if they're in the same tick" with scen
 
 test "a manifest takes the place of the made-up parcels" with scenarios {
   with_tool(() => {
-    output = run_command("run {small} --missed 0 --manifest wave.csv").stdout
+    output = run_on(sample, "run {small}").stdout
     expect row(output, "Delivered") == "Delivered 2 40.00%"
     expect row(output, "Rejected") == "Rejected 3 60.00%"
     expect row(output, "Repeat laps") == "Repeat laps 2"
@@ -69,9 +78,7 @@ test "a manifest takes the place of the made-up parcels" with scenarios {
 
 test "the ledger has a row for each parcel, in the manifest's order" with scenarios {
   with_tool(() => {
-    lines = run_command("run {small} --missed 0 --manifest wave.csv --ledger").stdout
-      .lines()
-      .map(line => copy line)
+    lines = run_on(sample, "run {small} --ledger").stdout.lines().map(line => copy line)
     expect lines.map(line => copy line.cut_last(',').0) == [
       "parcel,length_mm,chute,fate,reason,repeat_laps",
       "1,300,1,delivered,,0",
@@ -87,10 +94,9 @@ test "the ledger has a row for each parcel, in the manifest's order" with scenar
 }
 
 test "a manifest that's missing or wrong is refused" with scenarios {
-  (file, complaint) = each(("none.csv", "no such file"), ("bad.csv", "line 2"))
   with_tool(() => {
-    result = run_command("run --manifest {file}")
-    expect result.exit_code == 2 and result.stdout == "" and result.stderr.contains(complaint)
+    expect_refusal(run_command("run --manifest none.csv"), "no such file")
+    expect_refusal(run_on("length_mm,chute\n1500,1\n", "run"), "line 2")
   })
 }
 
@@ -106,8 +112,11 @@ test "a sweep has a row for each speed, and a verdict" with scenarios {
     hopeless = run_command("{command} --max-wait 1ms").stdout
     expect row(hopeless, "2.5 m/s") == "2.5 m/s - - - - queue at the feeds"
     expect hopeless.ends_with("\nNo rate that was tried meets the targets.\n")
-    expect run_command("sweep --parcels 0").exit_code == 2
   })
+}
+
+test "a sweep needs a parcel" with scenarios {
+  with_tool(() => expect_refusal(run_command("sweep --parcels 0"), "at least one parcel"))
 }
 
 test "a sweep warns if a chute could hold the wave, but its packer can't keep up" with scenarios {
@@ -141,10 +150,7 @@ test "an option that's out of range is refused, by name" with scenarios {
     ("--give 1=1", "--give comes to 1"),
     ("--ledger --by-chute", "--ledger and --by-chute"),
   )
-  with_tool(() => {
-    result = run_command("run {arguments}")
-    expect result.exit_code == 2 and result.stdout == "" and result.stderr.contains(complaint)
-  })
+  with_tool(() => { expect_refusal(run_command("run {arguments}"), complaint) })
 }
 
 test "the help describes every option" with scenarios {
@@ -192,7 +198,7 @@ test "a packer frees a place after --pack-time" with scenarios {
 test "an unreadable parcel gets exactly --repeat-laps more laps" with scenarios {
   laps = each(0, 1, 3, 40)
   with_tool(() => {
-    output = run_command("run {small} --missed 0 --manifest wave.csv --repeat-laps {laps}").stdout
+    output = run_on(sample, "run {small} --repeat-laps {laps}").stdout
     expect figure(output, "Repeat laps") == laps
   })
 }
@@ -252,12 +258,6 @@ test "a sweep is given every option, in the simulation's units" with scenarios {
 // Chute 45 isn't on the default loop.
 const one_stray = "length_mm,chute,label\n300,1,\n300,40,\n300,45,\n300,2,\n"
 
-// Runs the command on this manifest, with no readings missed.
-fn run_on(text: Str, command: Str) -> CommandResult {
-  write_file("given.csv", text)
-  run_command("{command} --manifest given.csv --missed 0")
-}
-
 test "a sweep refuses a manifest with too many parcels for chutes that it lacks" with scenarios {
   (text, options, count, highest) = each(
     (one_stray, "", 1, 45),
@@ -272,8 +272,7 @@ test "a sweep refuses a manifest with too many parcels for chutes that it lacks"
   )
   with_tool(() => {
     result = run_on(text, "sweep {options}")
-    expect result.exit_code == 2 and result.stdout == ""
-    expect result.stderr.contains("no chute for {count} of the 4 parcels")
+    expect_refusal(result, "no chute for {count} of the 4 parcels")
     expect result.stderr.contains("names chutes up to {highest}")
   })
 }
@@ -384,7 +383,7 @@ test "ignored columns are named if the manifest was read, whatever happens next"
   (row, is_read) = each(("300,45,A1", true), ("99,1,A1", false))
   with_tool(() => {
     result = run_on("length_mm,chute,id\n{row}\n", "sweep")
-    expect result.exit_code == 2 and result.stdout == ""
+    expect_refusal(result, if is_read { "no chute" } else { "line 2" })
     expect result.stderr.contains("sorter: ignored columns: id\n") == is_read
   })
 }
@@ -401,8 +400,7 @@ test "ignored columns may share a name, and it's given once" with scenarios {
 
 test "a second chute column is refused" with scenarios {
   with_tool(() => {
-    result = run_on("length_mm,chute, Chute\n300,1,2\n", "run --ledger")
-    expect result.exit_code == 2 and result.stdout == ""
+    expect_refusal(run_on("length_mm,chute, Chute\n300,1,2\n", "run --ledger"), "the same name")
   })
 }
 
@@ -452,8 +450,7 @@ test "with spares, the ledger says which chute each parcel went down" with scena
 test "--give can't give more than --spares in all" with scenarios {
   command = each("run", "sweep")
   with_tool(() => {
-    result = run_on(three_for_one, "{command} --spares 2 --give 1=2 --give 7=1")
-    expect result.exit_code == 2 and result.stdout == "" and result.stderr.contains("--give")
+    expect_refusal(run_on(three_for_one, "{command} --spares 2 --give 1=2 --give 7=1"), "--give")
   })
 }
 
@@ -478,8 +475,7 @@ test "made-up parcels are the same with or without spares" with scenarios {
 test "a label with a spare's number counts toward a sweep's refusal" with scenarios {
   with_tool(() => {
     result = run_on("length_mm,chute\n300,1\n300,43\n300,2\n", "sweep --spares 4")
-    expect result.exit_code == 2 and result.stdout == ""
-    expect result.stderr.contains("names chutes up to 43")
+    expect_refusal(result, "names chutes up to 43")
   })
 }
 
@@ -730,8 +726,7 @@ test "--broken can't name a carrier twice, or one the loop lacks, or them all" w
     (breaking(List.filled_by(103, at => at + 1)), "leaves no carrier working"),
   )
   with_tool(() => {
-    result = run_on(three_chutes, "{command} {arguments}")
-    expect result.exit_code == 2 and result.stdout == "" and result.stderr.contains(complaint)
+    expect_refusal(run_on(three_chutes, "{command} {arguments}"), complaint)
   })
 }
 
@@ -746,7 +741,7 @@ test "a long parcel is refused if no two adjacent carriers work, and only then" 
     text = "length_mm,chute\n300,1\n{length},1\n"
     result = run_on(text, "{command} --feeds 1 --chutes 1 {breaking(broken)}")
     if length == 501 and not has_pair {
-      expect result.exit_code == 2 and result.stdout == "" and result.stderr.contains("adjacent")
+      expect_refusal(result, "adjacent")
     } else {
       expect result == CommandResult { stdout: result.stdout }
       expect result.stdout.contains(if command == "run" { " 2  100.00%" } else { "can take" })
@@ -911,7 +906,7 @@ test "a row that spans lines is named if the manifest was read, whatever happens
   (last, is_read) = each(("300,45,", true), ("99,1,", false), ("300,1,\"", false))
   with_tool(() => {
     result = run_on("length_mm,chute,\n300,1,\"a\nb\"\n{last}\n", "sweep")
-    expect result.exit_code == 2 and result.stdout == ""
+    expect_refusal(result, if is_read { "no chute" } else { "line 4" })
     expect result.stderr.starts_with(spanning(2)) == is_read
   })
 }
@@ -926,8 +921,10 @@ test "rows of spaces and tabs are skipped, even above the header" with scenarios
 
 test "a message's line number counts the blank rows" with scenarios {
   with_tool(() => {
-    result = run_on(",\nlength_mm,chute,note\n300,1,\n, ,\n, ,gift\n300,2,\n", "run --ledger")
-    expect result.exit_code == 2 and result.stdout == "" and result.stderr.contains("line 5")
+    expect_refusal(
+      run_on(",\nlength_mm,chute,note\n300,1,\n, ,\n, ,gift\n300,2,\n", "run --ledger"),
+      "line 5",
+    )
   })
 }
 
@@ -988,8 +985,6 @@ test "blank rows change nothing but the line numbers in messages" (
 test "a manifest has to be UTF-8 and valid CSV, even in an ignored column" with scenarios {
   (note, complaint) = each((concat(["Zo", [u8(0xeb)]]), "UTF-8"), (concat([`12" pizza`]), "line 2"))
   with_tool(() => {
-    write_file("given.csv", concat(["length_mm,chute,note\n300,1,", note]))
-    result = run_command("run --manifest given.csv")
-    expect result.exit_code == 2 and result.stdout == "" and result.stderr.contains(complaint)
+    expect_refusal(run_on(concat(["length_mm,chute,note\n300,1,", note]), "run"), complaint)
   })
 }
