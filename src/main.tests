@@ -1,4 +1,5 @@
 // These tests run the real main on a simulated computer.
+import csv
 import server/scenarios { CommandResult, run_command, write_file }
 import ./machine { Layout }
 import ./plant { Conditions }
@@ -343,33 +344,37 @@ table Decoy | text: Str {
   blank     | ""
 }
 
+// A column of a manifest that has two parcels.
+data Column { heading: Str, first: Str, second: Str, unread: Unread? = none }
+
 test "other columns change no answer, and each heading is named once" (
   drawn: List<(Unread, Decoy, u8)>,
   is_sweep: Bool,
 ) with scenarios {
-  // Each column has a heading, a cell for each of two parcels, and what it is if it's unread.
-  var columns: List<(Str, Str, Str, Unread?)> = [
-    ("Length_mm", "300", "1100", none),
-    (" chute", "1", "2", none),
-    ("LABEL", "damaged", "", none),
+  var columns: List<Column> = [
+    Column { heading: "Length_mm", first: "300", second: "1100" },
+    Column { heading: " chute", first: "1", second: "2" },
+    Column { heading: "LABEL", first: "damaged", second: "" },
   ]
-  for (heading, decoy, place) in drawn {
-    columns.insert(
-      Int(place) % (columns.size + 1),
-      (heading.typed, decoy.text, decoy.text, heading),
-    )
+  for (unread, decoy, place) in drawn {
+    column = Column { heading: unread.typed, first: decoy.text, second: decoy.text, unread }
+    columns.insert(Int(place) % (columns.size + 1), column)
   }
 
-  lines = [columns.map(each => each.0), columns.map(each => each.1), columns.map(each => each.2)]
+  lines = [
+    columns.map(column => column.heading),
+    columns.map(column => column.first),
+    columns.map(column => column.second),
+  ]
   var named = List<Str>()
-  for shown in columns.filter_map(column => column.3?.shown) {
+  for shown in columns.filter_map(column => column.unread?.shown) {
     if shown != "" and not named.any(earlier => earlier.equals_no_case_ascii(shown)) {
       named.push(shown)
     }
   }
 
   var stderr = if named.is_empty() { "" } else { "sorter: ignored columns: {named.join(", ")}\n" }
-  if columns.any(column => column.3 == :line_break) { stderr.add(spanning(1)) }
+  if columns.any(column => column.unread == :line_break) { stderr.add(spanning(1)) }
   command = if is_sweep { "sweep {small}" } else { "run {small} --ledger" }
   with_tool(() => {
     plain = run_on("length_mm,chute,label\n300,1,damaged\n1100,2,\n", command)
@@ -465,10 +470,10 @@ test "made-up parcels are the same with or without spares" with scenarios {
   with_tool(() => {
     waves = ["", "--spares 5"].map(spares => {
       ledger = run_command("run {small} --parcels 30 --ledger {spares}").stdout
-      ledger.lines().map(line => line.split(',').list()[..3].join(","))
+      ledger_rows(ledger).map(each => (each.parcel, each.length_mm, each.chute))
     })
 
-    expect waves[0].size == 31 and waves[1] == waves[0]
+    expect waves[0].size == 30 and waves[1] == waves[0]
   })
 }
 
@@ -559,55 +564,70 @@ test "--by-chute works without spares" with scenarios {
   })
 }
 
-// The cells of each row below the heading.
-fn cells(output: Str) -> List<List<Text>> {
-  output.lines()[1..].map(line => line.split(',').map(cell => copy cell))
+// A row of --ledger, and one of --by-chute.
+data LedgerRow {
+  parcel: Int,
+  length_mm: Int,
+  chute: Int,
+  fate: Text,
+  reason: Text,
+  repeat_laps: Int,
+  wait_ms: Int,
+  delivered_to: Int?,
 }
 
-fn number(cell: Str) -> Int { cell.to_int() else panic("the cell has no number") }
+data ChuteRow { chute: Int, serves: Int?, delivered: Int, turned_away: Int, rejected_full: Int }
 
-type Few = Int where 0 <= it <= 5
+LedgerRow is csv.Csv
+ChuteRow is csv.Csv
+
+fn ledger_rows(output: Str) -> List<LedgerRow> {
+  csv.decode<LedgerRow>(output, ',', csv.RecordOptions { allow_missing: ["delivered_to"] })
+}
+
+type ChuteCount = Int where 1 <= it <= 6
+type TensOfSeconds = Int where 0 <= it <= 5
 
 test "the rows by chute agree with the ledger and the summary" (
-  more_chutes: Few,
-  more_spares: Few,
-  pack_tens: Few,
+  chutes: ChuteCount,
+  spares: ChuteCount,
+  pack_time: TensOfSeconds,
   misses: Bool,
   seed: u16,
 ) with scenarios {
-  (chutes, spares) = (1 + more_chutes, 1 + more_spares)
   command = "run --parcels 30 --bad-labels 10 --feeds 2 --chutes {chutes} --spares {spares}"
-    + " --give 1={spares / 2} --chute-size 2 --pack-time {10 * pack_tens}s --seed {seed}"
+    + " --give 1={spares / 2} --chute-size 2 --pack-time {10 * pack_time}s --seed {seed}"
     + if misses { " --missed 40" } else { " --missed 0" }
   with_tool(() => {
     summary = run_command(command).stdout
-    ledger = cells(run_command("{command} --ledger").stdout)
-    rows = cells(run_command("{command} --by-chute").stdout)
-    expect rows.map(each => number(each[0])) == List.filled_by(chutes + spares, index => index + 1)
-    expect rows.sum(each => number(each[2])) == figure(summary, "Delivered")
+    ledger = ledger_rows(run_command("{command} --ledger").stdout)
+    rows = csv.decode<ChuteRow>(run_command("{command} --by-chute").stdout, ',')
+    expect rows.map(each => each.chute) == List.filled_by(chutes + spares, index => index + 1)
+    expect rows.sum(each => each.delivered) == figure(summary, "Delivered")
 
     // The summary has no row for a reason that no parcel was rejected for.
     rejects = summary.cut_text("Repeat laps").0
     full = if rejects.contains("chute full") { figure(rejects, "  chute full") } else { 0 }
-    expect rows.sum(each => number(each[4])) == full
+    expect rows.sum(each => each.rejected_full) == full
 
     for each_row in rows {
-      [chute, serves, delivered, turned_away, rejected_full] = each_row else panic("five cells")
-      taken = ledger.filter(parcel => parcel[7] == chute)
-      expect number(delivered) == taken.size and taken.all(parcel => parcel[2] == serves)
-      expect number(rejected_full)
-        == ledger.count(parcel => parcel[2] == chute and parcel[4] == "chute full")
+      ChuteRow { chute, serves, delivered, turned_away, rejected_full } = each_row
+      taken = ledger.filter(parcel => parcel.delivered_to == chute)
+      expect delivered == taken.size and taken.all(parcel => parcel.chute == serves)
+      expect rejected_full
+        == ledger.count(parcel => parcel.chute == chute and parcel.reason == "chute full")
 
       // With nothing missed, a chute turns away each of its parcels each time that it goes by.
-      passes = ledger.filter(parcel => parcel[2] == serves).sum(parcel => {
-        if parcel[3] == "delivered" {
-          number(parcel[5]) + Int(number(parcel[7]) > number(chute))
+      passes = ledger.filter(parcel => parcel.chute == serves).sum(parcel => {
+        if parcel.fate == "delivered" {
+          taker = parcel.delivered_to else panic("a delivered parcel went down a chute")
+          parcel.repeat_laps + Int(taker > chute)
         } else {
-          Int(misses or parcel[4] == "chute full") * (number(parcel[5]) + 1)
+          Int(misses or parcel.reason == "chute full") * (parcel.repeat_laps + 1)
         }
       })
 
-      expect if misses { number(turned_away) <= passes } else { number(turned_away) == passes }
+      expect if misses { turned_away <= passes } else { turned_away == passes }
     }
   })
 }
@@ -771,10 +791,18 @@ test "a rate may be luck if lower ones miss a target, and that's said first" wit
   })
 }
 
-type Fewer = Int where 0 <= it <= 3
+type TensOfPercent = Int where 0 <= it <= 3
+type FivesOfSeconds = Int where 0 <= it <= 3
+type Seconds = Int where 3 <= it <= 6
 
 // A small wave on a small loop, where chance often decides whether a rate meets the targets.
-data Gamble { missed: Fewer, pack_time: Fewer, max_wait: Fewer, max_rejects: Fewer, seed: u16 }
+data Gamble {
+  missed: TensOfPercent,
+  pack_time: FivesOfSeconds,
+  max_wait: Seconds,
+  max_rejects: TensOfPercent,  // each is one of the ten parcels
+  seed: u16,
+}
 
 fn Gamble.options(self) -> Text {
   "--parcels 10 --long 30 --bad-labels 20 --feeds 2 --chutes 2 --chute-size 1 --repeat-laps 0"
@@ -782,16 +810,17 @@ fn Gamble.options(self) -> Text {
 }
 
 fn Gamble.sweep(self) -> Text {
-  targets = "--max-wait {3 + @max_wait}s --max-rejects {10 * @max_rejects}"
+  targets = "--max-wait {@max_wait}s --max-rejects {10 * @max_rejects}"
   run_command("sweep {@options()} {targets}").stdout
 }
 
 // The ledger of a whole run, and those of its rows that count against --max-rejects.
-fn Gamble.run(self, speed: Str, rate: Int) -> (List<List<Text>>, List<List<Text>>) {
+fn Gamble.run(self, speed: Str, rate: Int) -> (List<LedgerRow>, List<LedgerRow>) {
   parcels = wave.generate(10, Mix { long: 30, bad_labels: 20 }, 2, @seed)
-  ledger = cells(run_command("run {@options()} --speed {speed} --rate {rate} --ledger").stdout)
-  rejects = ledger.filter(parcel => {
-    parcel[3] == "rejected" and parcels[number(parcel[0]) - 1].label is :clear
+  ledger =
+    ledger_rows(run_command("run {@options()} --speed {speed} --rate {rate} --ledger").stdout)
+  rejects = ledger.filter(each => {
+    each.fate == "rejected" and parcels[each.parcel - 1].label is :clear
   })
 
   (ledger, rejects)
@@ -799,13 +828,15 @@ fn Gamble.run(self, speed: Str, rate: Int) -> (List<List<Text>>, List<List<Text>
 
 fn Gamble.misses_target(self, speed: Str, rate: Int) -> Bool {
   (ledger, rejects) = @run(speed, rate)
-  rejects.size > @max_rejects or ledger.any(parcel => number(parcel[6]) > 1000 * (3 + @max_wait))
+  rejects.size > @max_rejects or ledger.any(parcel => parcel.wait_ms > 1000 * @max_wait)
 }
 
 // The speed and the rate that a sweep recommends.
 fn recommended(output: Str) -> (Text, Int)? {
   if output.contains("No rate") { return none }
-  (row(output, "The loop can take").words().list()[9], figure(output, "The loop can take"))
+  (_, some(speed)) =
+    row(output, "The loop can take").cut_text(", at ") else panic("a rate comes with its speed")
+  (copy speed.trim_suffix(" m/s."), figure(output, "The loop can take"))
 }
 
 test "a sweep says how many of the ten next lower rates miss a target, if any do" (gamble: Gamble)
@@ -835,8 +866,8 @@ test "a sweep only names a chute if full ones cause at least half of the rejects
     var is_named = false
     if recommended(output) is some((speed, rate)) and row(output, speed).ends_with("rejects") {
       (_, rejects) = gamble.run(speed, rate + 100)
-      full = ["1", "2"].map(chute => {
-        rejects.count(parcel => parcel[2] == chute and parcel[4] == "chute full")
+      full = [1, 2].map(chute => {
+        rejects.count(parcel => parcel.chute == chute and parcel.reason == "chute full")
       })
 
       is_named = 2 * full.sum() >= rejects.size
@@ -936,8 +967,10 @@ table BlankCell | typed: Str {
   quoted_space  | "\" \t\""
 }
 
+type RowIndex = Int where 0 <= it <= 5
+
 // It goes before the manifest's row with this index, or at the end.
-data BlankRow { before: Few, first: BlankCell, others: List<BlankCell> }
+data BlankRow { before: RowIndex, first: BlankCell, others: List<BlankCell> }
 
 // A manifest's last row, and whether it's refused.
 table LastRow | typed: Str         | is_refused: Bool {
