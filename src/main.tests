@@ -100,10 +100,6 @@ test "a sweep has a row for each speed, and a verdict" with scenarios {
   })
 }
 
-test "a sweep needs a parcel" with scenarios {
-  with_tool(() => expect_refusal(run_command("sweep --parcels 0"), "at least one parcel"))
-}
-
 test "a sweep warns if a chute could hold the wave, but its packer can't keep up" with scenarios {
   // The packer clears 60 parcels an hour, and the sweep finds thousands.
   with_tool(() => {
@@ -111,31 +107,6 @@ test "a sweep warns if a chute could hold the wave, but its packer can't keep up
     output = run_command("sweep {wave} --chute-size 200 --pack-time 60s --max-wait 3s").stdout
     expect output.contains("This wave is short")
   })
-}
-
-test "an option that's out of range is refused, by name" with scenarios {
-  (arguments, complaint) = each(
-    ("--speed 3.001", "--speed"),
-    ("--speed 0.499", "--speed"),
-    ("--rate 0", "--rate"),
-    ("--missed 90.01", "--missed"),
-    ("--pack-time=-1s", "--pack-time"),
-    ("--change 1s=3.1", "--change"),
-    ("--change 9s=0.499 --change 1s=2", "the last --change"),
-    ("--feeds 65", "--feeds"),
-    ("--chute-size 0", "--chute-size"),
-    ("{small} --carriers 28", "need at least 29 carriers"),
-    ("{small} --spares 1 --carriers 31", "need at least 32 carriers"),
-    ("--spares=-1", "--spares"),
-    ("--spares 9961", "--chutes and --spares"),
-    ("--spares 2 --give 1=0 --give 1=0", "--give names chute 1 twice"),
-    ("--spares 2 --give 0=1", "--give"),
-    ("--spares 2 --give 41=0", "--give names chute 41"),
-    ("--spares 2 --give 1=-1", "--give"),
-    ("--give 1=1", "--give comes to 1"),
-    ("--ledger --by-chute", "--ledger and --by-chute"),
-  )
-  with_tool(() => { expect_refusal(run_command("run {arguments}"), complaint) })
 }
 
 test "the help describes every option" with scenarios {
@@ -240,60 +211,6 @@ test "a sweep is given every option, in the simulation's units" with scenarios {
   })
 }
 
-// Chute 45 isn't on the default loop.
-const one_stray = "length_mm,chute,label\n300,1,\n300,40,\n300,45,\n300,2,\n"
-
-test "a sweep refuses a manifest with too many parcels for chutes that it lacks" with scenarios {
-  (text, options, count, highest) = each(
-    (one_stray, "", 1, 45),
-    (one_stray, "--max-rejects 24.99 --chutes 44", 1, 45),
-    (one_stray, "--chutes 1", 3, 45),
-    (
-      "length_mm,chute,label\n300,57,damaged\n300,40,\n300,41,\n300,2,\n",
-      "--max-rejects 49.99",
-      2,
-      57,
-    ),
-  )
-  with_tool(() => {
-    result = run_on(text, "sweep {options}")
-    expect_refusal(result, "no chute for {count} of the 4 parcels")
-    expect result.stderr.contains("names chutes up to {highest}")
-  })
-}
-
-test "a sweep takes a manifest with exactly --max-rejects percent of strays" with scenarios {
-  stdout = """
-      Speed  Parcels an hour  Repeat laps  Rejected  Carriers in use  Limited by
-    1.0 m/s            5,100            0    25.00%            4.44%  number of carriers
-    1.5 m/s            7,700            0    25.00%            4.40%  number of carriers
-    2.0 m/s           10,200            0    25.00%            4.40%  number of carriers
-    2.5 m/s           12,800            0    25.00%            4.35%  number of carriers
-    3.0 m/s           15,400            0    25.00%            4.35%  number of carriers
-
-    The loop can take 15,400 parcels an hour, at 3.0 m/s.
-    This wave is short enough to pile up, so a longer one may need a lower rate.
-
-    """
-  with_tool(() => {
-    expect run_on(one_stray, "sweep --max-rejects 25") == CommandResult { stdout }
-  })
-}
-
-test "a run takes a manifest with chutes that it lacks" with scenarios {
-  stdout = """
-    parcel,length_mm,chute,fate,reason,repeat_laps,wait_ms
-    1,300,1,delivered,,0,1680
-    2,300,40,delivered,,0,1560
-    3,300,45,rejected,no such chute,0,1720
-    4,300,2,delivered,,0,1600
-
-    """
-  with_tool(() => {
-    expect run_on(one_stray, "run --ledger") == CommandResult { stdout }
-  })
-}
-
 pub const ledger_heading = "parcel,length_mm,chute,fate,reason,repeat_laps,wait_ms\n"
 
 test "a sweep warns of 200 an hour for a packer who clears 180" with scenarios {
@@ -321,7 +238,7 @@ test "a sweep warns of 200 an hour for a packer who clears 180" with scenarios {
 const busy_chute = "length_mm,chute,label\n300,1,\n300,1,\n900,1,\n300,1,\n300,2,\n300,3,\n"
 const two_spares = "--chutes 2 --spares 2 --chute-size 1 --pack-time 1h"
 
-const three_for_one = "length_mm,chute\n300,1\n300,1\n300,1\n"
+pub const three_for_one = "length_mm,chute\n300,1\n300,1\n300,1\n"
 
 test "with spares, the ledger says which chute each parcel went down" with scenarios {
   stdout = """
@@ -336,13 +253,6 @@ test "with spares, the ledger says which chute each parcel went down" with scena
     """
   with_tool(() => {
     expect run_on(busy_chute, "run {two_spares} --ledger") == CommandResult { stdout }
-  })
-}
-
-test "--give can't give more than --spares in all" with scenarios {
-  command = each("run", "sweep")
-  with_tool(() => {
-    expect_refusal(run_on(three_for_one, "{command} --spares 2 --give 1=2 --give 7=1"), "--give")
   })
 }
 
@@ -361,13 +271,6 @@ test "made-up parcels are the same with or without spares" with scenarios {
     })
 
     expect waves[0].size == 30 and waves[1] == waves[0]
-  })
-}
-
-test "a label with a spare's number counts toward a sweep's refusal" with scenarios {
-  with_tool(() => {
-    result = run_on("length_mm,chute\n300,1\n300,43\n300,2\n", "sweep --spares 4")
-    expect_refusal(result, "names chutes up to 43")
   })
 }
 
@@ -539,9 +442,9 @@ test "a sweep names the chute that overflows most, which needn't be the busiest"
   })
 }
 
-const three_chutes = "length_mm,chute\n300,1\n300,2\n300,3\n"
+pub const three_chutes = "length_mm,chute\n300,1\n300,2\n300,3\n"
 
-fn breaking(numbers: [Int]) -> Text { numbers.map(number => "--broken {number}").join(" ") }
+pub fn breaking(numbers: [Int]) -> Text { numbers.map(number => "--broken {number}").join(" ") }
 
 test "a feed skips a broken carrier, and uses the next one that works" with scenarios {
   // With none broken, these wait 1,680, 1,560 and 1,720 ms, and a carrier passes every 280.
@@ -615,44 +518,6 @@ test "a sweep tries the same speeds and rates with a carrier broken" with scenar
   with_tool(() => {
     expect run_on(one_parcel, "sweep --feeds 1 --chutes 1 --max-wait 2s --broken 1")
       == CommandResult { stdout }
-  })
-}
-
-test "--broken can't name a carrier twice, or one the loop lacks, or them all" with scenarios {
-  command = each("run", "sweep")
-  (arguments, complaint) = each(
-    ("--broken 120", "the loop has 103 carriers"),
-    ("--broken 104", "the loop has 103 carriers"),
-    ("--broken 9223372036854775807", "the loop has 103 carriers"),
-    ("--broken 7 --broken 7 --broken 104", "the loop has 103 carriers"),
-    ("--spares 2 --broken 107", "the loop has 106 carriers"),
-    ("--carriers 200 --broken 201", "the loop has 200 carriers"),
-    ("--broken 0", "--broken"),
-    ("--broken=-1", "--broken"),
-    ("--broken 7 --broken 9 --broken 7", "names carrier 7 twice"),
-    (breaking(List.filled_by(103, at => at + 1)), "leaves no carrier working"),
-  )
-  with_tool(() => {
-    expect_refusal(run_on(three_chutes, "{command} {arguments}"), complaint)
-  })
-}
-
-test "a long parcel is refused if no two adjacent carriers work, and only then" with scenarios {
-  command = each("run", "sweep")
-  length = each(500, 501)
-
-  // The loop has 21 carriers, so the last is next to the first.
-  (working, has_pair) = each(([1, 1], false), ([1, 20], false), ([1, 21], true), ([7, 8], true))
-  broken = List.filled_by(21, at => at + 1).filter(carrier => not working.has(carrier))
-  with_tool(() => {
-    text = "length_mm,chute\n300,1\n{length},1\n"
-    result = run_on(text, "{command} --feeds 1 --chutes 1 {breaking(broken)}")
-    if length == 501 and not has_pair {
-      expect_refusal(result, "adjacent")
-    } else {
-      expect result == CommandResult { stdout: result.stdout }
-      expect result.stdout.contains(if command == "run" { " 2  100.00%" } else { "can take" })
-    }
   })
 }
 
