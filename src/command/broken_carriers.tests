@@ -36,6 +36,17 @@ test "the carriers that spares add can be broken too" with scenarios {
   })
 }
 
+test "the longest parcel gets on the last carrier and the first, at the lowest speed"
+    with scenarios {
+  // The loop has 21 carriers, and these are all the others.
+  broken = breaking(List.filled_by(19, at => at + 2))
+  with_tool(() => {
+    command = "run --feeds 1 --chutes 1 --speed 0.5 --ledger {broken}"
+    expect run_on("length_mm,chute\n1200,1\n", command)
+      == CommandResult { stdout: "{ledger_heading}1,1200,1,delivered,,0,6300\n" }
+  })
+}
+
 test "a broken carrier counts as an empty one" with scenarios {
   stdout = """
     Admitted                  1

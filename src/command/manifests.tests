@@ -11,6 +11,23 @@ test "a manifest takes the place of the made-up parcels" with scenarios {
   })
 }
 
+test "a spreadsheet's export is read, with its mark, capitals, blank rows and addresses"
+    with scenarios {
+  text = "\u{feff}\" \",\r\nChute, LABEL ,Length_mm,Address\r\n1,Clear,500,\r\n,,\r\n"
+    + "2,DOUBLE,501,\"1 Elm\r\n, \r\nYork\"\r\n3, damaged,300,"
+  stdout = """
+    parcel,length_mm,chute,fate,reason,repeat_laps,wait_ms
+    1,500,1,delivered,,0,1680
+    2,501,2,rejected,conflicting labels,0,1700
+    3,300,3,rejected,label not read,1,1720
+
+    """
+  stderr = "sorter: ignored columns: Address\n{spanning(5)}"
+  with_tool(() => {
+    expect run_on(text, "run --repeat-laps 1 --ledger") == CommandResult { stdout, stderr }
+  })
+}
+
 // ## Mistakes
 
 test "a manifest that's missing or wrong is refused" with scenarios {
@@ -18,6 +35,10 @@ test "a manifest that's missing or wrong is refused" with scenarios {
     expect_refusal(run_command("run --manifest none.csv"), "no such file")
     expect_refusal(run_on("length_mm,chute\n1500,1\n", "run"), "line 2")
   })
+}
+
+test "the first mistake is reported, even if a later row isn't valid CSV" with scenarios {
+  with_tool(() => expect_refusal(run_on("length_mm,chute\n, \n99,1\n3\"00,1\n", "run"), "line 3"))
 }
 
 test "a second chute column is refused" with scenarios {

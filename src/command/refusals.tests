@@ -73,10 +73,27 @@ test "a long parcel is refused if no two adjacent carriers work, and only then" 
   })
 }
 
+test "of several mistakes, the one that comes first in this list is reported" with scenarios {
+  // Each has the mistakes of those below it too, as far as it can. A sweep has no --change.
+  odd_broken = breaking(List.filled_by(52, at => 2 * at + 1))
+  (command, complaint) = each(
+    ("run --change 1s=0 --spares 9961 --carriers 2 --give 41=1 --broken 104", "the last --change"),
+    ("sweep --spares 9961 --carriers 2 --give 41=1 --broken 104", "--chutes and --spares"),
+    ("sweep --carriers 2 --give 41=1 --broken 104", "need at least 103 carriers"),
+    ("sweep --give 41=1 --broken 104", "--give names chute 41"),
+    ("sweep --broken 104", "the loop has 103 carriers"),
+    ("sweep", "adjacent"),
+  )
+  with_tool(() => {
+    expect_refusal(run_on("length_mm,chute\n501,41\n", "{command} {odd_broken}"), complaint)
+  })
+}
+
 // ## What only a sweep refuses
 
-test "a sweep needs a parcel" with scenarios {
-  with_tool(() => expect_refusal(run_command("sweep --parcels 0"), "at least one parcel"))
+test "a sweep needs a parcel, and says so before it looks at the loop" with scenarios {
+  options = each("", "--spares 9961")
+  with_tool(() => expect_refusal(run_command("sweep --parcels 0 {options}"), "at least one parcel"))
 }
 
 // Chute 45 isn't on the default loop.
@@ -98,6 +115,15 @@ test "a sweep refuses a manifest with too many parcels for chutes that it lacks"
     result = run_on(text, "sweep {options}")
     expect_refusal(result, "no chute for {count} of the 4 parcels")
     expect result.stderr.contains("names chutes up to {highest}")
+  })
+}
+
+test "a long parcel that can't get on is reported ahead of a missing chute" with scenarios {
+  // Only carriers 1 and 20 of the 21 work.
+  broken = breaking(List.filled_by(18, at => at + 2) + [21])
+  with_tool(() => {
+    result = run_on("length_mm,chute\n501,1\n300,2\n", "sweep --feeds 1 --chutes 1 {broken}")
+    expect_refusal(result, "adjacent")
   })
 }
 

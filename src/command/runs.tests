@@ -1,7 +1,8 @@
 // What a run prints, and the effect that each option has on it.
 import server/scenarios { CommandResult, run_command }
 import ../main {
-  figure, row, run_on, sample, small, unusual, unusual_setup, unusual_wave, with_tool,
+  figure, ledger_heading, row, run_on, sample, small, unusual, unusual_setup, unusual_wave,
+  with_tool,
 }
 import ../report
 import ../simulation { Setup, SpeedChange }
@@ -15,6 +16,25 @@ test "a run reports on every parcel, and a seed repeats it" with scenarios {
     expect row(result.stdout, "Rejected") == "Rejected 0 0.00%"
     expect run_command(command) == result
     expect row(run_command("run --parcels 0").stdout, "Delivered") == "Delivered 0 -"
+  })
+}
+
+test "a run of no parcels has no shares or rates to report" with scenarios {
+  stdout = """
+    Admitted                  0
+    Delivered                 0  -
+      on the first lap        0  -
+    Rejected                  0  -
+    Repeat laps               0
+
+    Time                0:00:00
+    Deliveries an hour        -
+    Carriers in use           -
+    Longest wait        0:00:00
+
+    """
+  with_tool(() => {
+    expect run_on("length_mm,chute\n", "run") == CommandResult { stdout }
   })
 }
 
@@ -72,6 +92,14 @@ test "a stop makes the run longer, whatever order the changes are given in" with
     expect row(stopped.stdout, "Time").starts_with("Time 0:02:")
     expect row(stopped.stdout, "Delivered") == "Delivered 20 100.00%"
     expect run_command("{command} --change 2m=2.5 --change 0s=0") == stopped
+  })
+}
+
+test "a parcel that arrives during a stop waits until the loop starts again" with scenarios {
+  stdout = "{ledger_heading}1,300,1,delivered,,0,2800\n2,300,1,delivered,,0,39100\n"
+  with_tool(() => {
+    command = "run --feeds 1 --chutes 1 --speed 1 --rate 120 --change 60s=1 --change 0s=0 --ledger"
+    expect run_on("length_mm,chute\n300,1\n300,1\n", command) == CommandResult { stdout }
   })
 }
 

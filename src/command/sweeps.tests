@@ -23,6 +23,23 @@ test "a sweep has a row for each speed, and a verdict" with scenarios {
   })
 }
 
+test "a sweep that finds no rate at any speed says so" with scenarios {
+  stdout = """
+      Speed  Parcels an hour  Repeat laps  Rejected  Carriers in use  Limited by
+    1.0 m/s                -            -         -                -  queue at the feeds
+    1.5 m/s                -            -         -                -  queue at the feeds
+    2.0 m/s                -            -         -                -  queue at the feeds
+    2.5 m/s                -            -         -                -  queue at the feeds
+    3.0 m/s                -            -         -                -  queue at the feeds
+
+    No rate that was tried meets the targets.
+
+    """
+  with_tool(() => {
+    expect run_command("sweep --parcels 1 --max-wait 1s") == CommandResult { stdout }
+  })
+}
+
 test "a sweep is given every option, in the simulation's units" with scenarios {
   targets = Targets { max_wait: 2200, max_rejects: 8 }
   expected = report.capacity(sweep.search(unusual_setup(), unusual_wave(), targets))
@@ -134,6 +151,27 @@ test "a rate may be luck if lower ones miss a target, and that's said first" wit
   with_tool(() => {
     command = "sweep --parcels 50 --chutes 2 --chute-size 5 --repeat-laps 0 --bad-labels 4"
     expect run_command("{command} --seed 9 --max-rejects 2") == CommandResult { stdout }
+  })
+}
+
+test "of speeds that tie, the slowest is the one that the verdict is about" with scenarios {
+  set_time_limit(120s)
+  stdout = """
+      Speed  Parcels an hour  Repeat laps  Rejected  Carriers in use  Limited by
+    1.0 m/s              400            0     2.00%            8.45%  rejects
+    1.5 m/s              500            0     4.00%            7.10%  rejects
+    2.0 m/s              600            0     2.00%            6.40%  rejects
+    2.5 m/s              600            0     4.00%            5.17%  rejects
+    3.0 m/s              600            0     4.00%            4.32%  rejects
+
+    The loop can take 600 parcels an hour, at 2.0 m/s.
+    Lower rates missed a target in 3 of 5 tries, so this one may be luck.
+    Above that rate, chute 1 overflows most.
+
+    """
+  with_tool(() => {
+    command = "sweep --parcels 50 --chutes 2 --chute-size 5 --repeat-laps 0 --bad-labels 0"
+    expect run_command("{command} --missed 2 --seed 6 --max-rejects 4") == CommandResult { stdout }
   })
 }
 
