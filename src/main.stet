@@ -21,21 +21,9 @@ fn load_wave(given: Options) -> List<Parcel> {
 }
 
 fn read_manifest(path: Path) -> List<Parcel> {
-  text = io.read_text(path)
-  parcels = manifest.parse(text)
-  ignored = manifest.ignored_columns(text)
-  if not ignored.is_empty() {
-    // A LogLine quotes a heading that isn't a plain word, so that none can break the line.
-    var line: LogLine = "sorter: ignored columns: {ignored[0]}"
-    for heading in ignored[1..] { line.add(", {heading}") }
-    Log.line(line)
-  }
-
-  if manifest.first_multiline_row(text) is some(line) {
-    Log.line("sorter: the row on line {line} spans several lines, so check its quotes")
-  }
-
-  parcels
+  accepted = manifest.parse(io.read_text(path))
+  for warning in accepted.warnings() { Log.line("sorter: {warning}") }
+  accepted.parcels
 }
 
 fn answer(given: Options, parcels: [Parcel]) -> Text {

@@ -1,8 +1,8 @@
 test "columns are found by name, and the label is optional" {
-  expect parse("order,chute,label,length_mm\nA1,1,,100\nA2,7,double,1200\n")
+  expect parse("order,chute,label,length_mm\nA1,1,,100\nA2,7,double,1200\n").parcels
     == [Parcel { length: 100, chute: 0 }, Parcel { length: 1200, chute: 6, label: :double }]
-  expect parse("length_mm,chute\r\n300,2") == [Parcel { length: 300, chute: 1 }]
-  expect parse("length_mm,chute\n") == []
+  expect parse("length_mm,chute\r\n300,2").parcels == [Parcel { length: 300, chute: 1 }]
+  expect parse("length_mm,chute\n").parcels == []
 }
 
 test "a parcel that the machine can't take is refused, with its line" {
@@ -12,7 +12,7 @@ test "a parcel that the machine can't take is refused, with its line" {
 
 test "a label isn't lost because its heading has a capital or a space" {
   heading = each("Label", " label", "label ")
-  expect parse("length_mm,chute,{heading}\n300,1,damaged\n")
+  expect parse("length_mm,chute,{heading}\n300,1,damaged\n").parcels
     == [Parcel { length: 300, chute: 0, label: :damaged }]
 }
 
@@ -43,7 +43,7 @@ test "a manifest gives the same parcels however its words are capitalized or spa
     text.add("{length},{chute},{typing.of(label.name)}\n")
   }
 
-  expect parse(text)
+  expect parse(text).parcels
     == rows.map(((length, chute, label, _)) => Parcel { length, chute: chute - 1, label })
 }
 
@@ -75,13 +75,13 @@ test "a column that's read can't come twice, however it's typed" (
 }
 
 test "a row may be of any size, and the last needs no line break" {
-  expect parse("length_mm,chute,note\n300,1,{"x".repeat(2 << 20)}")
+  expect parse("length_mm,chute,note\n300,1,{"x".repeat(2 << 20)}").parcels
     == [Parcel { length: 300, chute: 0 }]
-  expect parse("length_mm,chute") == []
+  expect parse("length_mm,chute").parcels == []
 }
 
 test "a row of empty cells is skipped, but not one with only an ignored cell filled in" {
-  expect parse("length_mm,chute,id,id\n,,,\n") == []
+  expect parse("length_mm,chute,id,id\n,,,\n").parcels == []
   row = each(",,A1,", ",,,A1")
   expect parse("length_mm,chute,id,id\n{row}\n") fails csv.RecordError { line: 2, .. }
 }
