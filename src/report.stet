@@ -102,7 +102,7 @@ fn verdict(results: Results) -> Text {
     text.add("Lower rates missed a target in {misses} of {tries} tries, so this one may be luck.\n")
   }
 
-  if trial.is_flattered {
+  if trial.has_pile_up_warning {
     text.add("This wave is short enough to pile up, so a longer one may need a lower rate.\n")
   }
 

@@ -47,7 +47,7 @@ test "only the recommended speed's overflowing chute is named" {
     carriers_passed: 1,
   }
 
-  trial = Trial { rate: 100, run, is_flattered: false }
+  trial = Trial { rate: 100, run, has_pile_up_warning: false }
   failed = Finding { speed: 1000, best: none, limit: :rejects, overflowing: 1 }
   worse = Finding { speed: 3000, best: trial, limit: :rejects, overflowing: 2 }
   better = Finding { speed: 2000, best: Trial { ..trial, rate: 200 }, limit: :rejects }

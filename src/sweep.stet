@@ -23,7 +23,7 @@ pub table Limit | text: Str {
   carriers      | "number of carriers"
 }
 
-pub data Trial { rate: Rate, run: Run, is_flattered: Bool }
+pub data Trial { rate: Rate, run: Run, has_pile_up_warning: Bool }
 
 pub data Finding {
   speed: CruisingSpeed,
@@ -52,7 +52,7 @@ pub fn check_chutes(setup: Setup, parcels: [Parcel], targets: Targets) {
       > targets.max_rejects.units * parcels.size)
 
   strays = parcels.count(parcel => parcel.chute >= setup.conditions.layout.chutes)
-  if targets.is_too_many(strays, parcels.size) {
+  if targets.is_over_max_rejects(strays, parcels.size) {
     highest = parcels.max_by(parcel => parcel.chute) else panic("there's at least one stray")
     fail MissingChutes { strays, highest: highest.chute }
   }
@@ -117,7 +117,7 @@ fn search_speed(setup: Setup, parcels: [Parcel], targets: Targets) -> Finding {
   // The next rate up is run to its end, since it may miss both targets.
   run = simulation.run(setup, parcels, next_rate)
   chutes = setup.conditions.layout.chutes
-  limit = missed_target(run, parcels, chutes, targets)
+  limit = targets.missed_by_run(run, parcels, chutes)
     else panic("a run is only given up once it has missed a target")
 
   // Another packer would be no help if most of the rejects have other causes.
@@ -143,13 +143,13 @@ fn overflows_most(rejected_full: [Size]) -> Size? {
 fn best_trial(setup: Setup, parcels: [Parcel], targets: Targets, top: Int) -> Trial? {
   // The warning is judged at the very rate that's found.
   claim if result is some(trial) {
-    trial.is_flattered == is_flattered(setup, trial.run, trial.rate)
+    trial.has_pile_up_warning == needs_pile_up_warning(setup, trial.run, trial.rate)
   }
 
   for steps in reverse 1..=top {
     rate = steps * rate_step
     run = run_within(setup, parcels, targets, rate) else continue
-    return Trial { rate, run, is_flattered: is_flattered(setup, run, rate) }
+    return Trial { rate, run, has_pile_up_warning: needs_pile_up_warning(setup, run, rate) }
   }
 
   none
@@ -158,21 +158,29 @@ fn best_trial(setup: Setup, parcels: [Parcel], targets: Targets, top: Int) -> Tr
 // Returns none as soon as the run has missed a target.
 fn run_within(setup: Setup, parcels: [Parcel], targets: Targets, rate: Rate) -> Run? {
   simulation.run_unless(setup, parcels, rate, plant => {
-    targets.missed_by(plant.avoidable_rejects, parcels.size, plant.longest_wait) is not none
+    targets.missed_by_totals(plant.avoidable_rejects, parcels.size, plant.longest_wait) is not none
   })
 }
 
-fn Targets.is_too_many(self, rejects: Int, parcels: Size) -> Bool {
-  rejects * 100_00 > @max_rejects.units * parcels
+// Whether this many parcels are over max_rejects percent of the wave.
+fn Targets.is_over_max_rejects(self, count: Int, wave_size: Size) -> Bool {
+  count * 100_00 > @max_rejects.units * wave_size
 }
 
-fn Targets.missed_by(self, avoidable_rejects: Int, parcels: Size, longest_wait: Int) -> Limit? {
-  if @is_too_many(avoidable_rejects, parcels) { return :rejects }
+// The target that these totals miss, if any. They only grow, so a run needn't have ended.
+fn Targets.missed_by_totals(
+  self,
+  avoidable_rejects: Int,
+  wave_size: Size,
+  longest_wait: Int,
+) -> Limit? {
+  if @is_over_max_rejects(avoidable_rejects, wave_size) { return :rejects }
   if longest_wait > @max_wait { :queue } else { none }
 }
 
-fn missed_target(run: Run, parcels: [Parcel], chutes: Int, targets: Targets) -> Limit? {
-  targets.missed_by(avoidable_rejects(run, parcels, chutes), parcels.size, run.longest_wait())
+// The target that a whole run missed, if any.
+fn Targets.missed_by_run(self, run: Run, parcels: [Parcel], chutes: Int) -> Limit? {
+  @missed_by_totals(avoidable_rejects(run, parcels, chutes), parcels.size, run.longest_wait())
 }
 
 // The rejects that count against the target.
@@ -193,7 +201,7 @@ data Team { packers: Size = 0, deliveries: Size = 0 }
 // A short wave can pile up in the queue, on the loop or in the chutes, at a rate that the sorter
 // couldn't keep up. This says whether the feeds, the carriers or the busiest packer needed over 5%
 // more time for the wave than it took to arrive. A chute's packer shares evenly with its spares'.
-fn is_flattered(setup: Setup, run: Run, rate: Rate) -> Bool {
+fn needs_pile_up_warning(setup: Setup, run: Run, rate: Rate) -> Bool {
   arriving = wave.arrival(run.outcomes.size, rate)
   allowed = arriving + arriving / 20
 
@@ -212,9 +220,9 @@ fn is_flattered(setup: Setup, run: Run, rate: Rate) -> Bool {
   }
 
   // This divides, since a long enough --pack-time would overflow a product.
-  is_packer_behind = teams.any(team => {
+  is_packer_overloaded = teams.any(team => {
     team.deliveries > 0 and setup.conditions.pack_ticks > allowed * team.packers / team.deliveries
   })
 
-  arriving + run.longest_wait() > allowed or carrying > allowed or is_packer_behind
+  arriving + run.longest_wait() > allowed or carrying > allowed or is_packer_overloaded
 }

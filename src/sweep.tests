@@ -57,7 +57,7 @@ test "the rate that's found is the highest that meets the targets, whatever chan
   found_rate = finding.best?.rate else 0
   for rate in max(found_rate, 100)..=5100 by 100 {
     run = simulation.run(setup, parcels, rate)
-    limit = missed_target(run, parcels, 2, targets)
+    limit = targets.missed_by_run(run, parcels, 2)
     expect (limit is none) == (rate == found_rate)
     if rate == found_rate + 100 {
       var full = [0, 0], counted = 0
@@ -131,13 +131,13 @@ test "a target can be met exactly, and a bad label doesn't count against it" {
   parcels = [good, good, Parcel { ..good, label: :damaged }, Parcel { ..good, chute: 2 }]
   rejected = Outcome { fate: :rejected(:no_read), repeat_laps: 0, wait: 10 }
   run = run_of([Outcome { ..rejected, fate: :delivered(0) }, rejected, rejected, rejected])
-  expect missed_target(run, parcels, 2, Targets { max_wait: 10, max_rejects: 25 }) is none
-  expect missed_target(run, parcels, 2, Targets { max_wait: 10, max_rejects: 24.99 }) == :rejects
-  expect missed_target(run, parcels, 2, Targets { max_wait: 9, max_rejects: 25 }) == :queue
+  expect Targets { max_wait: 10, max_rejects: 25 }.missed_by_run(run, parcels, 2) is none
+  expect Targets { max_wait: 10, max_rejects: 24.99 }.missed_by_run(run, parcels, 2) == :rejects
+  expect Targets { max_wait: 9, max_rejects: 25 }.missed_by_run(run, parcels, 2) == :queue
 }
 
 fn found(speed: CruisingSpeed, rate: Rate?) -> Finding {
-  best = rate.map(each => Trial { rate: each, run: run_of([]), is_flattered: false })
+  best = rate.map(each => Trial { rate: each, run: run_of([]), has_pile_up_warning: false })
   Finding { speed, best, limit: :queue }
 }
 
@@ -147,18 +147,18 @@ test "of the speeds that take the most, the slowest is recommended" {
   expect recommend([found(1000, none)]) is none
 }
 
-test "a rate is flattered if a wait is more than a twentieth of the wave" {
+test "a rate gets the pile-up warning if a wait is more than a twentieth of the wave" {
   wait = each(10, 11)
   run = run_of([Outcome { fate: :delivered(0), repeat_laps: 0, wait }])
-  expect is_flattered(small(1), run, 3600) == (wait == 11)
+  expect needs_pile_up_warning(small(1), run, 3600) == (wait == 11)
 }
 
-test "a rate is flattered if the carriers need a twentieth more time than the wave took" {
+test "a rate gets the pile-up warning if the carriers need over a twentieth more time" {
   // The wave takes 200 ticks, and a carrier passes in 70.
   carriers_loaded = each(3, 4)
   outcome = Outcome { fate: :rejected(:no_read), repeat_laps: carriers_loaded - 1, wait: 0 }
   run = Run { ..run_of([outcome]), carriers_loaded }
-  expect is_flattered(small(1), run, 3600) == (carriers_loaded == 4)
+  expect needs_pile_up_warning(small(1), run, 3600) == (carriers_loaded == 4)
 }
 
 test "only the working carriers share the load" {
@@ -171,15 +171,15 @@ test "only the working carriers share the load" {
   setup = Setup { ..small(1), conditions: Conditions { ..conditions, layout } }
   outcome = Outcome { fate: :rejected(:no_read), repeat_laps: carriers_loaded - 1, wait: 0 }
   run = Run { ..run_of([outcome]), carriers_loaded }
-  expect is_flattered(setup, run, 720) == (2 * carriers_loaded > 30 - broken)
+  expect needs_pile_up_warning(setup, run, 720) == (2 * carriers_loaded > 30 - broken)
 }
 
-test "a rate is flattered if the busiest packer needs a twentieth more time than the wave took" {
+test "a rate gets the pile-up warning if the busiest packer needs over a twentieth more time" {
   // The wave takes 800 ticks, and chute 1 gets two parcels.
   pack_ticks: Size = each(420, 421, 1 << 56)
   fates: List<parcel.Fate> = [:delivered(1), :delivered(0), :delivered(1), :rejected(:chute_full)]
   run = run_of(fates.map(fate => Outcome { fate, repeat_laps: 0, wait: 0 }))
-  expect is_flattered(small(pack_ticks), run, 3600) == (pack_ticks > 420)
+  expect needs_pile_up_warning(small(pack_ticks), run, 3600) == (pack_ticks > 420)
 }
 
 test "a chute's packer and its spares' share their deliveries evenly, however those really fell" {
@@ -190,7 +190,7 @@ test "a chute's packer and its spares' share their deliveries evenly, however th
   conditions = Conditions { ..small(pack_ticks).conditions, layout }
   chutes = each([0, 1, 1, 1, 1], [2, 1, 3, 3, 4], [0, 4, 4, 4, 4])
   run = run_of(chutes.map(chute => Outcome { fate: :delivered(chute), repeat_laps: 0, wait: 0 }))
-  expect is_flattered(Setup { ..small(1), conditions }, run, 3600) == (pack_ticks > 787)
+  expect needs_pile_up_warning(Setup { ..small(1), conditions }, run, 3600) == (pack_ticks > 787)
 }
 
 test "the warning is judged at the very rate that's found" {
@@ -200,5 +200,5 @@ test "the warning is judged at the very rate that's found" {
   parcels = List.filled(10, Parcel { length: 300, chute: 0 })
   finding = search_speed(small(pack_ticks), parcels, Targets { max_wait: 1000, max_rejects: 0 })
   best = finding.best else panic("the chute holds what the packer is behind by")
-  expect best.rate == 200 and best.is_flattered == (pack_ticks > 3780)
+  expect best.rate == 200 and best.has_pile_up_warning == (pack_ticks > 3780)
 }
