@@ -89,8 +89,7 @@ fn try_lower_rates(setup: Setup, parcels: [Parcel], targets: Targets, rate: Rate
   LowerRates { tries, misses: missed.count(is_miss => is_miss) }
 }
 
-// A rate can miss a target by chance where a higher one meets it, so this can't bisect. It tries
-// each rate from the top down, and gives up on a run as soon as it has missed a target.
+// Finds the best rate at the setup's speed, and what rules out the next one up.
 fn search_speed(setup: Setup, parcels: [Parcel], targets: Targets) -> Finding {
   // A chute is named just when rejects rule out the next rate up, and "chute full" makes up at
   // least half of those that count against the target.
@@ -106,25 +105,54 @@ fn search_speed(setup: Setup, parcels: [Parcel], targets: Targets) -> Finding {
     result.overflowing is none
   }
 
-  top = setup.speed * machine.mm * 3600 / machine.pitch / rate_step
-  best = best_trial(setup, parcels, targets, top)
-
+  best = best_trial(setup, parcels, targets)
   next_rate = (best?.rate else 0) + rate_step
-  if next_rate > top * rate_step {
+  if next_rate > top_rate(setup.speed) {
     return Finding { speed: setup.speed, best, limit: :carriers }
   }
 
-  // The next rate up is run to its end, since it may miss both targets.
-  run = simulation.run(setup, parcels, next_rate)
+  (limit, overflowing) = explain_miss(setup, parcels, targets, next_rate)
+  Finding { speed: setup.speed, best, limit, overflowing }
+}
+
+// The highest rate that's tried: that at which carriers pass, rounded down to a step.
+fn top_rate(speed: CruisingSpeed) -> Rate {
+  carriers_an_hour = speed * machine.mm * 3600 / machine.pitch
+  carriers_an_hour - carriers_an_hour % rate_step
+}
+
+// A rate can miss a target by chance where a higher one meets it, so this can't bisect. It tries
+// each rate from the top down, and gives up on a run as soon as it has missed a target.
+fn best_trial(setup: Setup, parcels: [Parcel], targets: Targets) -> Trial? {
+  // The warning is judged at the very rate that's found.
+  claim if result is some(trial) {
+    trial.has_pile_up_warning == needs_pile_up_warning(setup, trial.run, trial.rate)
+  }
+
+  for rate in reverse rate_step..=top_rate(setup.speed) by rate_step {
+    run = run_within(setup, parcels, targets, rate) else continue
+    return Trial { rate, run, has_pile_up_warning: needs_pile_up_warning(setup, run, rate) }
+  }
+
+  none
+}
+
+// The target that a rate misses, and the chute to blame if there is one. The rate is run to its
+// end, since it may miss both targets.
+fn explain_miss(setup: Setup, parcels: [Parcel], targets: Targets, rate: Rate) -> (Limit, Size?) {
+  run = simulation.run(setup, parcels, rate)
   chutes = setup.conditions.layout.chutes
   limit = targets.missed_by_run(run, parcels, chutes)
     else panic("a run is only given up once it has missed a target")
 
-  // Another packer would be no help if most of the rejects have other causes.
+  (limit, if limit is :rejects { chute_to_blame(run, parcels, chutes) } else { none })
+}
+
+// It's none if most of the rejects have other causes, since another packer would be no help.
+fn chute_to_blame(run: Run, parcels: [Parcel], chutes: Size) -> Size? {
   rejected_full = run.rejected_full(parcels, chutes)
-  is_overflow = 2 * rejected_full.sum() >= avoidable_rejects(run, parcels, chutes)
-  overflowing = if limit is :rejects and is_overflow { overflows_most(rejected_full) } else { none }
-  Finding { speed: setup.speed, best, limit, overflowing }
+  if 2 * rejected_full.sum() < avoidable_rejects(run, parcels, chutes) { return none }
+  overflows_most(rejected_full)
 }
 
 // The chute with the most parcels rejected as "chute full", and the lowest in a tie.
@@ -138,21 +166,6 @@ fn overflows_most(rejected_full: [Size]) -> Size? {
 
   worst = try rejected_full.find_max_by(count => count)
   if rejected_full[worst] > 0 { worst } else { none }
-}
-
-fn best_trial(setup: Setup, parcels: [Parcel], targets: Targets, top: Int) -> Trial? {
-  // The warning is judged at the very rate that's found.
-  claim if result is some(trial) {
-    trial.has_pile_up_warning == needs_pile_up_warning(setup, trial.run, trial.rate)
-  }
-
-  for steps in reverse 1..=top {
-    rate = steps * rate_step
-    run = run_within(setup, parcels, targets, rate) else continue
-    return Trial { rate, run, has_pile_up_warning: needs_pile_up_warning(setup, run, rate) }
-  }
-
-  none
 }
 
 // Returns none as soon as the run has missed a target.
