@@ -3,7 +3,7 @@ import unicode
 import ./machine { Layout, tick_ms, ticks_per_second }
 import ./parcel { Problem }
 import ./simulation { Run }
-import ./sweep { LowerRates, Results }
+import ./sweep { LowerRates, Recommendation, Results }
 import ./wave { Parcel, ticks_per_hour }
 
 pub fn summary(run: Run) -> Text {
@@ -88,25 +88,25 @@ pub fn capacity(results: Results) -> Text {
     rows.push([speed_text(finding.speed)] + figures + [finding.limit.text])
   }
 
-  unicode.format_table(rows, [:right, :right, :right, :right, :right]) + "\n" + verdict(results)
+  unicode.format_table(rows, [:right, :right, :right, :right, :right])
+    + "\n"
+    + verdict(results.recommendation)
 }
 
-fn verdict(results: Results) -> Text {
-  (finding, trial) =
-    sweep.recommend(results.findings) else return "No rate that was tried meets the targets.\n"
-
-  speed = speed_text(finding.speed)
-  var text = "The loop can take {trial.rate.with_commas()} parcels an hour, at {speed}.\n"
-  LowerRates { tries, misses } = results.lower_rates
+fn verdict(recommendation: Recommendation?) -> Text {
+  advised = recommendation else return "No rate that was tried meets the targets.\n"
+  speed = speed_text(advised.speed)
+  var text = "The loop can take {advised.rate.with_commas()} parcels an hour, at {speed}.\n"
+  LowerRates { tries, misses } = advised.lower_rates
   if misses > 0 {
     text.add("Lower rates missed a target in {misses} of {tries} tries, so this one may be luck.\n")
   }
 
-  if trial.has_pile_up_warning {
+  if advised.has_pile_up_warning {
     text.add("This wave is short enough to pile up, so a longer one may need a lower rate.\n")
   }
 
-  if finding.overflowing is some(chute) {
+  if advised.overflowing is some(chute) {
     text.add("Above that rate, chute {chute + 1} overflows most.\n")
   }
 

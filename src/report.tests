@@ -1,5 +1,4 @@
 import ./simulation { Outcome }
-import ./sweep { Finding, Trial }
 
 test "a summary, worked by hand" {
   run = Run {
@@ -33,27 +32,18 @@ test "a summary, worked by hand" {
     """
 }
 
-fn verdict_on(findings: [Finding]) -> Text {
-  verdict(Results { findings, lower_rates: LowerRates {} })
-}
-
-test "only the recommended speed's overflowing chute is named" {
-  run = Run {
-    outcomes: [],
-    repeat_laps: [],
-    turned_away: [],
-    ticks: 1,
-    carriers_loaded: 0,
-    carriers_passed: 1,
+test "a verdict names a chute only if the recommendation has one" {
+  advised = Recommendation {
+    speed: 2000,
+    rate: 200,
+    lower_rates: LowerRates { tries: 1, misses: 0 },
+    has_pile_up_warning: false,
+    overflowing: none,
   }
 
-  trial = Trial { rate: 100, run, has_pile_up_warning: false }
-  failed = Finding { speed: 1000, best: none, limit: :rejects, overflowing: 1 }
-  worse = Finding { speed: 3000, best: trial, limit: :rejects, overflowing: 2 }
-  better = Finding { speed: 2000, best: Trial { ..trial, rate: 200 }, limit: :rejects }
   advice = "The loop can take 200 parcels an hour, at 2.0 m/s.\n"
-  expect verdict_on([failed]) == "No rate that was tried meets the targets.\n"
-  expect verdict_on([failed, better, worse]) == advice
-  expect verdict_on([failed, Finding { ..better, overflowing: 44 }, worse])
+  expect verdict(none) == "No rate that was tried meets the targets.\n"
+  expect verdict(advised) == advice
+  expect verdict(Recommendation { ..advised, overflowing: 44 })
     == "{advice}Above that rate, chute 45 overflows most.\n"
 }

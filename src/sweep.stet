@@ -34,9 +34,21 @@ pub data Finding {
 
 // How the rates just below the recommended one did, at its speed. If any missed a target, the
 // recommended one may have met them by luck.
-pub data LowerRates { tries: Size = 0, misses: Size = 0 }
+pub data LowerRates { tries: Size, misses: Size }
 
-pub data Results { findings: List<Finding>, lower_rates: LowerRates }
+// The best speed and rate, with a field for each further line of the verdict.
+pub data Recommendation {
+  speed: CruisingSpeed,
+  rate: Rate,
+  lower_rates: LowerRates,
+  has_pile_up_warning: Bool,
+  overflowing: Size?,
+}
+
+pub data Results {
+  findings: List<Finding>,
+  recommendation: Recommendation?,  // none if no rate meets the targets at any speed
+}
 
 pub data MissingChutes {
   strays: Size,   // how many parcels have no chute on the loop
@@ -62,22 +74,40 @@ pub fn check_chutes(setup: Setup, parcels: [Parcel], targets: Targets) {
 pub fn search(setup: Setup, parcels: [Parcel], targets: Targets) -> Results {
   // No miss is counted just when, at the recommended speed, each of the ten next lower rates down
   // to 100 meets the targets.
-  claim if recommend(result.findings) is some((finding, trial)) {
-    at_speed = Setup { ..setup, speed: finding.speed }
-    (result.lower_rates.misses == 0) == every steps in 1..=10 {
-      lower = trial.rate - 100 * steps
+  claim if result.recommendation is some(advised) {
+    at_speed = Setup { ..setup, speed: advised.speed }
+    (advised.lower_rates.misses == 0) == every steps in 1..=10 {
+      lower = advised.rate - 100 * steps
       lower < 100 or run_within(at_speed, parcels, targets, lower) is not none
     }
   }
 
   findings = parallel.map(speeds, speed => search_speed(Setup { ..setup, speed }, parcels, targets))
-  lower_rates = if recommend(findings) is some((finding, trial)) {
-    try_lower_rates(Setup { ..setup, speed: finding.speed }, parcels, targets, trial.rate)
-  } else {
-    LowerRates {}
-  }
+  recommendation = recommend(setup, parcels, targets, findings)
+  Results { findings, recommendation }
+}
 
-  Results { findings, lower_rates }
+// Picks the speed that takes the highest rate, and the slowest one if there's a tie.
+fn recommend(
+  setup: Setup,
+  parcels: [Parcel],
+  targets: Targets,
+  findings: [Finding],
+) -> Recommendation? {
+  finding = try findings.min_by(each => (-(each.best?.rate else 0), each.speed))
+  best = try finding.best
+  Recommendation {
+    speed: finding.speed,
+    rate: best.rate,
+    lower_rates: try_lower_rates(
+      Setup { ..setup, speed: finding.speed },
+      parcels,
+      targets,
+      best.rate,
+    ),
+    has_pile_up_warning: best.has_pile_up_warning,
+    overflowing: finding.overflowing,
+  }
 }
 
 fn try_lower_rates(setup: Setup, parcels: [Parcel], targets: Targets, rate: Rate) -> LowerRates {
@@ -199,13 +229,6 @@ fn Targets.missed_by_run(self, run: Run, parcels: [Parcel], chutes: Int) -> Limi
 // The rejects that count against the target.
 fn avoidable_rejects(run: Run, parcels: [Parcel], chutes: Int) -> Int {
   run.rejected() - parcels.count(parcel => not parcel.is_deliverable(chutes))
-}
-
-// The speed that takes the highest rate, and the slowest one if there's a tie.
-pub fn recommend(findings: [Finding]) -> (Finding, Trial)? {
-  findings
-    .filter_map(finding => finding.best.map(trial => (finding, trial)))
-    .min_by(((finding, trial)) => (-trial.rate, finding.speed))
 }
 
 // The packers of an ordinary chute and its spares.

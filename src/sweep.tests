@@ -136,15 +136,28 @@ test "a target can be met exactly, and a bad label doesn't count against it" {
   expect Targets { max_wait: 9, max_rejects: 25 }.missed_by_run(run, parcels, 2) == :queue
 }
 
-fn found(speed: CruisingSpeed, rate: Rate?) -> Finding {
+fn found(speed: CruisingSpeed, rate: Rate?, overflowing: Size? = none) -> Finding {
   best = rate.map(each => Trial { rate: each, run: run_of([]), has_pile_up_warning: false })
-  Finding { speed, best, limit: :queue }
+  Finding { speed, best, limit: :rejects, overflowing }
+}
+
+fn recommend_from(findings: [Finding]) -> Recommendation? {
+  recommend(small(1), [], Targets { max_wait: 0, max_rejects: 0 }, findings)
 }
 
 test "of the speeds that take the most, the slowest is recommended" {
   findings = [found(1000, 400), found(3000, 500), found(2000, 500), found(2500, none)]
-  expect recommend(findings) is some((chosen, trial)) and chosen.speed == 2000 and trial.rate == 500
-  expect recommend([found(1000, none)]) is none
+  expect recommend_from(findings) is some(advised) and advised.speed == 2000 and advised.rate == 500
+  expect recommend_from([found(1000, none)]) is none
+}
+
+test "only the recommended speed's overflowing chute is named" {
+  overflowing: Size? = each(none, 44)
+  failed = found(1000, none, overflowing: 1)
+  findings = [failed, found(2000, 200, overflowing), found(3000, 100, overflowing: 2)]
+  expect recommend_from([failed]) is none
+  advised = recommend_from(findings) else panic("two of the speeds have a rate")
+  expect advised.speed == 2000 and advised.rate == 200 and advised.overflowing == overflowing
 }
 
 test "a rate gets the pile-up warning if a wait is more than a twentieth of the wave" {
