@@ -4,27 +4,38 @@ import ./parcel { Problem }
 import ./plant { MissPercent }
 import ./wave { Label, Mix }
 
-// The shortest loop for three feeds and five chutes, so that the stations are as tight as can be.
-fn small(missed: MissPercent, seed: Int, chute_capacity: Int = 100, pack_ticks: Size = 1) -> Setup {
-  layout = Layout { feeds: 3, chutes: 5, carriers: machine.fewest_carriers(3, 5), chute_capacity }
+// The shortest loop for three feeds, five chutes and these spares, so that the stations are as
+// tight as can be. With no spares, it has 37 carriers.
+fn small(
+  missed: MissPercent = 0,
+  seed: Int = 1,
+  chute_capacity: Int = 100,
+  pack_ticks: Size = 1,
+  spares: [Size?] = [],
+  broken: Set<Size> = Set(),
+  max_repeat_laps: Size = 2,
+) -> Setup {
+  carriers = small_carriers(spares)
+  layout = Layout { feeds: 3, chutes: 5, spares, carriers, broken, chute_capacity }
   Setup {
     conditions: Conditions { layout, missed, seed, pack_ticks },
     speed: 3000,
-    max_repeat_laps: 2,
+    max_repeat_laps,
   }
 }
 
-fn Setup.with_spares(self, spares: [Size?]) -> Setup {
-  carriers = machine.fewest_carriers(3, 5 + spares.size)
-  layout = Layout { ..@conditions.layout, spares, carriers }
-  Setup { ..self, conditions: Conditions { ..@conditions, layout } }
+fn small_carriers(spares: [Size?]) -> Int { machine.fewest_carriers(3, 5 + spares.size) }
+
+// Every carrier of the small loop with no spares, apart from these.
+fn all_but(working: [Size]) -> Set<Size> {
+  Set.of(List.filled_by(small_carriers([]), at => Size(at)).filter(each => not working.has(each)))
 }
 
-// Breaks each carrier that doesn't work.
-fn Setup.with_working(self, works: fn(Size) -> Bool) -> Setup {
-  all = List.filled_by(@conditions.layout.carriers, carrier => Size(carrier))
-  layout = Layout { ..@conditions.layout, broken: Set.of(all.filter(each => not works(each))) }
-  Setup { ..self, conditions: Conditions { ..@conditions, layout } }
+// A loop with one chute that never fills, so that only the feeds hold parcels up.
+fn one_chute(feeds: machine.FeedCount, carriers: machine.CarrierCount) -> Setup {
+  layout = Layout { feeds, chutes: 1, carriers }
+  conditions = Conditions { layout, missed: 0, seed: 1, pack_ticks: 1 }
+  Setup { conditions, speed: 3000, max_repeat_laps: 0 }
 }
 
 fn fates(run: Run) -> List<(Fate, Size)> { run.outcomes.map(each => (each.fate, each.repeat_laps)) }
@@ -37,7 +48,7 @@ test "each kind of label has its own fate" {
     Parcel { length: 501, chute: 0, label: :double },
     Parcel { length: 300, chute: 5 },
   ]
-  done = run(small(0, 1), parcels, 100_000)
+  done = run(small(), parcels, 100_000)
   expect fates(done) == [
     (:delivered(4), 0),
     (:delivered(1), 0),
@@ -49,24 +60,24 @@ test "each kind of label has its own fate" {
   expect done.carriers_loaded == 1 + 2 + 3 + 2 + 1
 }
 
-test "an empty wave takes no time" { expect run(small(0, 1), [], 1).ticks == 0 }
+test "an empty wave takes no time" { expect run(small(), [], 1).ticks == 0 }
 
 test "parcels from all the feeds at once get no more than a chute's places" {
   parcels = List.filled(12, Parcel { length: 300, chute: 3 })
-  done = run(small(0, 1, chute_capacity: 4, pack_ticks: 1_000_000), parcels, 100_000)
+  done = run(small(chute_capacity: 4, pack_ticks: 1_000_000), parcels, 100_000)
   expect fates(done).count(fate => fate == (:delivered(3), 0)) == 4
   expect fates(done).count(fate => fate == (:rejected(:chute_full), 2)) == 8
 }
 
 test "a parcel is delivered on a later lap, once its chute has room" {
   parcels = List.filled(2, Parcel { length: 300, chute: 3 })
-  done = run(small(0, 1, chute_capacity: 1, pack_ticks: 1000), parcels, 3600)
+  done = run(small(chute_capacity: 1, pack_ticks: 1000), parcels, 3600)
   expect fates(done) == [(:delivered(3), 0), (:delivered(3), 1)]
 }
 
 test "a parcel takes the first of its chutes with room, and the lower of a facing pair" {
   // Chute 4 faces its first spare, and two more face each other beyond an idle one and chute 0's.
-  setup = small(0, 1, chute_capacity: 1, pack_ticks: 1_000_000).with_spares([4, none, 0, 4, 4])
+  setup = small(chute_capacity: 1, pack_ticks: 1_000_000, spares: [4, none, 0, 4, 4])
   length = each(300, 900)
   done = run(setup, List.filled(5, Parcel { length, chute: 4 }), 1000)
   expect fates(done) == [
@@ -81,13 +92,13 @@ test "a parcel takes the first of its chutes with room, and the lower of a facin
 
 test "a label never names a spare, whether it's idle or not" {
   parcels = [Parcel { length: 300, chute: 5 }, Parcel { length: 300, chute: 6 }]
-  done = run(small(0, 1).with_spares([0, none]), parcels, 1000)
+  done = run(small(spares: [0, none]), parcels, 1000)
   expect fates(done) == [(:rejected(:unknown_chute), 0), (:rejected(:unknown_chute), 0)]
 }
 
 test "parcels from all the feeds at once get no more than the places of a chute and its spares" {
   parcels = List.filled(12, Parcel { length: 300, chute: 3 })
-  setup = small(0, 1, chute_capacity: 3, pack_ticks: 1_000_000).with_spares([3, 3])
+  setup = small(chute_capacity: 3, pack_ticks: 1_000_000, spares: [3, 3])
   done = run(setup, parcels, 100_000)
   for chute in [3, 5, 6] {
     expect fates(done).count(fate => fate == (:delivered(chute), 0)) == 3
@@ -99,14 +110,14 @@ test "parcels from all the feeds at once get no more than the places of a chute 
 test "with nothing in the way, every parcel is delivered on its first lap, at any steady speed" {
   speed = each(500, 1234, 3000)
   parcels = wave.generate(40, Mix { long: 50, bad_labels: 0 }, 5, 1)
-  done = run(Setup { ..small(0, 1), speed }, parcels, 100_000)
+  done = run(Setup { ..small(), speed }, parcels, 100_000)
   expect fates(done) == parcels.map(parcel => (Fate.delivered(parcel.chute), Size(0)))
 }
 
 test "one working carrier takes a parcel on each lap, while all the feeds compete for it" {
   working = each(0, 17, 36)
   parcels = wave.generate(9, Mix { long: 0, bad_labels: 0 }, 5, 1)
-  done = run(small(0, 1).with_working(carrier => carrier == working), parcels, Int.max_value())
+  done = run(small(broken: all_but([working])), parcels, Int.max_value())
   expect fates(done) == parcels.map(parcel => (Fate.delivered(parcel.chute), Size(0)))
 
   // A lap is 37 carriers. The first parcel may wait up to a lap, and the last has a way to ride.
@@ -116,7 +127,7 @@ test "one working carrier takes a parcel on each lap, while all the feeds compet
 test "a long parcel gets the only working pair in its turn, even across the seam" {
   lead = each(0, 17, 36)
   place = each(0..3)
-  setup = small(0, 1).with_working(carrier => [lead, (lead + 1) % 37, 9, 26].has(carrier))
+  setup = small(broken: all_but([lead, (lead + 1) % 37, 9, 26]))
   parcels = List.filled_by(40, index => Parcel {
     length: if index == 3 + place { 900 } else { 300 },
     chute: 0,
@@ -131,15 +142,15 @@ test "a long parcel gets the only working pair in its turn, even across the seam
 test "the loop can stop with orders on their way, and start again" {
   changes = [SpeedChange { tick: 100, speed: 0 }, SpeedChange { tick: 4000, speed: 3000 }]
   parcels = wave.generate(40, Mix { long: 50, bad_labels: 0 }, 5, 1)
-  done = run(Setup { ..small(0, 1), changes }, parcels, 100_000)
+  done = run(Setup { ..small(), changes }, parcels, 100_000)
   expect done.outcomes.map(each => each.fate) == parcels.map(parcel => Fate.delivered(parcel.chute))
-  expect done.ticks > run(small(0, 1), parcels, 100_000).ticks + 3000
+  expect done.ticks > run(small(), parcels, 100_000).ticks + 3000
 }
 
 test "a stop begins 5.12 s after it's asked for, and the carriers that pass are counted" {
   // A long parcel ends the run halfway between two carriers, where slip can't change the count.
   parcels = [Parcel { length: 900, chute: 0 }]
-  setup = Setup { ..small(0, 1), speed: 1000 }
+  setup = Setup { ..small(), speed: 1000 }
   steady = run(setup, parcels, 1)
   expect steady.carriers_passed == steady.ticks * 5 / 700
 
@@ -160,13 +171,13 @@ test "a stop begins 5.12 s after it's asked for, and the carriers that pass are 
 test "at a crawl nothing can be timed, so parcels go round until the loop speeds up" {
   changes = [SpeedChange { tick: 0, speed: 300 }, SpeedChange { tick: 40_000, speed: 2000 }]
   parcels = [Parcel { length: 300, chute: 0 }, Parcel { length: 900, chute: 1, label: :double }]
-  done = run(Setup { ..small(0, 1), speed: 1000, changes, max_repeat_laps: 0 }, parcels, 100_000)
+  done = run(Setup { ..small(max_repeat_laps: 0), speed: 1000, changes }, parcels, 100_000)
   expect fates(done) == [(:delivered(0), 2), (:rejected(:conflicting), 2)]
 }
 
 test "when most readings are missed, parcels go round for each of the reasons" {
   parcels = wave.generate(60, Mix { long: 50, bad_labels: 0 }, 5, 1)
-  done = run(Setup { ..small(70, 1, chute_capacity: 1), max_repeat_laps: 50 }, parcels, 100_000)
+  done = run(small(missed: 70, chute_capacity: 1, max_repeat_laps: 50), parcels, 100_000)
   expect done.outcomes.map(each => each.fate) == parcels.map(parcel => Fate.delivered(parcel.chute))
   for problem in Problem.all {
     expect (done.repeat_laps[Int(problem)] == 0) == problem.is_permanent
@@ -175,9 +186,7 @@ test "when most readings are missed, parcels go round for each of the reasons" {
 
 test "a long parcel at the last feed isn't starved by the short ones before it" {
   parcels = wave.generate(300, Mix { long: 15, bad_labels: 0 }, 1, 1)
-  layout = Layout { feeds: 6, chutes: 1, carriers: 50 }
-  conditions = Conditions { layout, missed: 0, seed: 1, pack_ticks: 1 }
-  done = run(Setup { conditions, speed: 1500, max_repeat_laps: 0 }, parcels, 100_000)
+  done = run(Setup { ..one_chute(feeds: 6, carriers: 50), speed: 1500 }, parcels, 100_000)
 
   // They all arrive at about once, so a parcel that's starved waits far longer than the next.
   for index in 1..parcels.size {
@@ -188,9 +197,7 @@ test "a long parcel at the last feed isn't starved by the short ones before it" 
 // Offers all these parcels at once, to a loop with one chute that never fills. Returns the most
 // carriers that passed between a parcel getting on and the one before it doing so.
 fn worst_overtaking(feeds: machine.FeedCount, parcels: [Parcel]) -> Int {
-  layout = Layout { feeds, chutes: 1, carriers: machine.fewest_carriers(feeds, 1) }
-  conditions = Conditions { layout, missed: 0, seed: 1, pack_ticks: 1 }
-  done = run(Setup { conditions, speed: 3000, max_repeat_laps: 0 }, parcels, Int.max_value())
+  done = run(one_chute(feeds, machine.fewest_carriers(feeds, 1)), parcels, Int.max_value())
   waits = done.outcomes.map(each => each.wait)
   ticks = List.filled_by(waits.size - 1, index => waits[index] - waits[index + 1]).max() else 0
   ticks * machine.travel_per_tick(3000) / machine.pitch
@@ -252,13 +259,14 @@ test "no wave, speed change or missed reading makes the driver break a rule" (
 
   changes.push(SpeedChange { tick, speed: last })
   parcels = offered.map(((length, chute, label)) => Parcel { length, chute, label })
-  setup = Setup { ..small(missed, seed, capacity, pack_ticks), speed: first, changes }
   spares = if each(false, true) { drawn_spares.map(spare => spare.map(it => Size(it))) } else { [] }
-  spared = setup.with_spares(spares)
 
   // Any carriers may be broken, but for one pair, without which a long parcel couldn't get on.
   dead = each(0, dead_belts) & ~(u64(3) << working_pair)
-  done = run(spared.with_working(carrier => ((dead >> carrier) & 1) == 0), parcels, 100_000)
+  carriers = List.filled_by(small_carriers(spares), carrier => Size(carrier))
+  broken = Set.of(carriers.filter(carrier => ((dead >> carrier) & 1) == 1))
+  setup = small(missed, seed, capacity, pack_ticks, spares, broken)
+  done = run(Setup { ..setup, speed: first, changes }, parcels, 100_000)
   for index, outcome in done.outcomes {
     parcel = parcels[index]
     match outcome.fate {

@@ -4,12 +4,20 @@ import ./plant { Conditions, MissPercent }
 import ./simulation { Outcome }
 import ./wave { Mix }
 
-fn small(pack_ticks: Size) -> Setup {
-  layout = Layout { feeds: 2, chutes: 2, carriers: 30, chute_capacity: 2 }
+fn small(
+  pack_ticks: Size = 1,
+  missed: MissPercent = 0,
+  seed: Int = 1,
+  spares: [Size?] = [],
+  carriers: machine.CarrierCount = 30,
+  broken: Set<Size> = Set(),
+  max_repeat_laps: Size = 0,
+) -> Setup {
+  layout = Layout { feeds: 2, chutes: 2, spares, carriers, broken, chute_capacity: 2 }
   Setup {
-    conditions: Conditions { layout, missed: 0, seed: 1, pack_ticks },
+    conditions: Conditions { layout, missed, seed, pack_ticks },
     speed: 2000,
-    max_repeat_laps: 0,
+    max_repeat_laps,
   }
 }
 
@@ -28,9 +36,10 @@ test "the rate that's found meets the targets, and the next one doesn't" {
 
 test "no chute is named if the queue is the limit, even though one overflows" {
   parcels = List.filled(40, Parcel { length: 300, chute: 1 })
-  finding = search_speed(small(1000), parcels, Targets { max_wait: 500, max_rejects: 100 })
+  finding =
+    search_speed(small(pack_ticks: 1000), parcels, Targets { max_wait: 500, max_rejects: 100 })
   best = finding.best else panic("some rate is slow enough")
-  next = simulation.run(small(1000), parcels, best.rate + 100)
+  next = simulation.run(small(pack_ticks: 1000), parcels, best.rate + 100)
   expect next.outcomes.any(each => each.fate == :rejected(:chute_full))
   expect finding.limit == :queue and finding.overflowing is none
 }
@@ -47,8 +56,7 @@ test "the rate that's found is the highest that meets the targets, whatever chan
   seed: Int,
 ) {
   set_time_limit(120s)
-  conditions = Conditions { ..small(pack_ticks).conditions, missed, seed }
-  setup = Setup { conditions, speed: 1000, max_repeat_laps: 1 }
+  setup = Setup { ..small(pack_ticks, missed, seed, max_repeat_laps: 1), speed: 1000 }
   parcels = wave.generate(10, Mix { long: 30, bad_labels: 10 }, 3, seed)
   targets = Targets { max_wait, max_rejects }
   finding = search_speed(setup, parcels, targets)
@@ -75,7 +83,7 @@ test "the rate that's found is the highest that meets the targets, whatever chan
 }
 
 test "each speed is tried with the rest of the setup as it was given" {
-  setup = Setup { ..small(1), max_repeat_laps: 3 }
+  setup = small(max_repeat_laps: 3)
   parcels = [Parcel { length: 300, chute: 0, label: :damaged }]
   findings = search(setup, parcels, Targets { max_wait: 1000, max_rejects: 0 }).findings
   expect findings.map(finding => finding.speed) == [1000, 1500, 2000, 2500, 3000]
@@ -87,17 +95,17 @@ test "each speed is tried with the rest of the setup as it was given" {
 
 test "the search stops at the carriers that pass in an hour, and at the lowest rate" {
   parcels = [Parcel { length: 300, chute: 0 }]
-  easy = search_speed(small(1), parcels, Targets { max_wait: 1000, max_rejects: 0 })
+  easy = search_speed(small(), parcels, Targets { max_wait: 1000, max_rejects: 0 })
   expect easy.best?.rate == 10_200 and easy.limit == :carriers
-  impossible = search_speed(small(1), parcels, Targets { max_wait: 0, max_rejects: 0 })
+  impossible = search_speed(small(), parcels, Targets { max_wait: 0, max_rejects: 0 })
   expect impossible.best is none and impossible.limit == :queue
 }
 
 test "a run is given up one tick past the longest wait that's allowed, and no sooner" {
   parcels = [Parcel { length: 300, chute: 0 }]
-  wait = simulation.run(small(1), parcels, 100).longest_wait()
+  wait = simulation.run(small(), parcels, 100).longest_wait()
   max_wait = each(wait - 1, wait)
-  finding = search_speed(small(1), parcels, Targets { max_wait, max_rejects: 0 })
+  finding = search_speed(small(), parcels, Targets { max_wait, max_rejects: 0 })
   expect (finding.best is none) == (max_wait < wait)
 }
 
@@ -105,13 +113,14 @@ test "ten lower rates are tried, or as many as there are down to 100" {
   (rate, tries) = each((100, 0), (200, 1), (1000, 9), (1100, 10), (1200, 10))
   (max_wait, misses) = each((1000, 0), (0, tries))
   parcels = [Parcel { length: 300, chute: 0 }]
-  expect try_lower_rates(small(1), parcels, Targets { max_wait, max_rejects: 0 }, rate)
+  expect try_lower_rates(small(), parcels, Targets { max_wait, max_rejects: 0 }, rate)
     == LowerRates { tries, misses }
 }
 
 test "the lowest rate is found if it's the only one that a packer can keep up with" {
   parcels = List.filled(8, Parcel { length: 300, chute: 0 })
-  finding = search_speed(small(7000), parcels, Targets { max_wait: 1000, max_rejects: 0 })
+  finding =
+    search_speed(small(pack_ticks: 7000), parcels, Targets { max_wait: 1000, max_rejects: 0 })
   expect finding.best?.rate == 100 and finding.limit == :rejects
 }
 
@@ -142,7 +151,7 @@ fn found(speed: CruisingSpeed, rate: Rate?, overflowing: Size? = none) -> Findin
 }
 
 fn recommend_from(findings: [Finding]) -> Recommendation? {
-  recommend(small(1), [], Targets { max_wait: 0, max_rejects: 0 }, findings)
+  recommend(small(), [], Targets { max_wait: 0, max_rejects: 0 }, findings)
 }
 
 test "of the speeds that take the most, the slowest is recommended" {
@@ -163,7 +172,7 @@ test "only the recommended speed's overflowing chute is named" {
 test "a rate gets the pile-up warning if a wait is more than a twentieth of the wave" {
   wait = each(10, 11)
   run = run_of([Outcome { fate: :delivered(0), repeat_laps: 0, wait }])
-  expect needs_pile_up_warning(small(1), run, 3600) == (wait == 11)
+  expect needs_pile_up_warning(small(), run, 3600) == (wait == 11)
 }
 
 test "a rate gets the pile-up warning if the carriers need over a twentieth more time" {
@@ -171,7 +180,7 @@ test "a rate gets the pile-up warning if the carriers need over a twentieth more
   carriers_loaded = each(3, 4)
   outcome = Outcome { fate: :rejected(:no_read), repeat_laps: carriers_loaded - 1, wait: 0 }
   run = Run { ..run_of([outcome]), carriers_loaded }
-  expect needs_pile_up_warning(small(1), run, 3600) == (carriers_loaded == 4)
+  expect needs_pile_up_warning(small(), run, 3600) == (carriers_loaded == 4)
 }
 
 test "only the working carriers share the load" {
@@ -179,9 +188,7 @@ test "only the working carriers share the load" {
   // ticks. So 15 loads just fit, or one for every two carriers that work.
   broken = each(0..30)
   carriers_loaded = each(1..=16)
-  conditions = small(1).conditions
-  layout = Layout { ..conditions.layout, broken: Set.of(List.filled_by(broken, at => Size(at))) }
-  setup = Setup { ..small(1), conditions: Conditions { ..conditions, layout } }
+  setup = small(broken: Set.of(List.filled_by(broken, at => Size(at))))
   outcome = Outcome { fate: :rejected(:no_read), repeat_laps: carriers_loaded - 1, wait: 0 }
   run = Run { ..run_of([outcome]), carriers_loaded }
   expect needs_pile_up_warning(setup, run, 720) == (2 * carriers_loaded > 30 - broken)
@@ -199,11 +206,10 @@ test "a chute's packer and its spares' share their deliveries evenly, however th
   // The wave takes 1,000 ticks, and a twentieth more is 1,050. Chute 1 and its two spares get four
   // parcels, or 4/3 each. Neither the idle spare nor chute 0's is on that team.
   pack_ticks: Size = each(787, 788, 1 << 56)
-  layout = Layout { feeds: 2, chutes: 2, spares: [0, 1, 1, none], carriers: 40 }
-  conditions = Conditions { ..small(pack_ticks).conditions, layout }
+  setup = small(pack_ticks, spares: [0, 1, 1, none], carriers: 40)
   chutes = each([0, 1, 1, 1, 1], [2, 1, 3, 3, 4], [0, 4, 4, 4, 4])
   run = run_of(chutes.map(chute => Outcome { fate: :delivered(chute), repeat_laps: 0, wait: 0 }))
-  expect needs_pile_up_warning(Setup { ..small(1), conditions }, run, 3600) == (pack_ticks > 787)
+  expect needs_pile_up_warning(setup, run, 3600) == (pack_ticks > 787)
 }
 
 test "the warning is judged at the very rate that's found" {
