@@ -45,8 +45,9 @@ fn answer(given: Options, parcels: [Parcel]) -> Text {
 
   match given.command {
     :run(chosen) => {
-      setup = given.setup(parcels, chosen)
-      run = simulation.run(setup, parcels, chosen.rate)
+      pace = chosen.pace()
+      setup = given.setup(parcels)
+      run = simulation.run(setup, parcels, pace)
       if chosen.ledger {
         report.ledger(run, parcels, given.spares > 0)
       } else if chosen.by_chute {

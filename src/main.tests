@@ -37,7 +37,7 @@ pub fn unusual_wave() -> List<Parcel> { wave.generate(25, Mix { long: 40, bad_la
 pub fn unusual_setup() -> Setup {
   layout = Layout { feeds: 3, chutes: 2, carriers: 37, chute_capacity: 4 }
   conditions = Conditions { layout, missed: 20, seed: 9, pack_ticks: 1400 }
-  Setup { conditions, speed: 1750, max_repeat_laps: 5 }
+  Setup { conditions, max_repeat_laps: 5 }
 }
 
 // ## Manifests

@@ -2,7 +2,7 @@
 import cli
 import ./machine { Capacity, ChuteCount, FeedCount, Layout, SpareCount }
 import ./plant { Conditions, MissPercent }
-import ./simulation { Setup, SpeedChange }
+import ./simulation { Pace, Setup, SpeedChange }
 import ./spares
 import ./sweep { Targets }
 import ./wave { Parcel, Percent, Rate }
@@ -51,6 +51,19 @@ pub data RunOptions {
 } where not (ledger and by_chute), "--ledger and --by-chute can't be used together"
 
 pub RunOptions is cli.Cli { speed as "--speed M/S", change as "--change TIME=M/S" }
+
+pub fn RunOptions.pace(self) -> Pace {
+  claim if succeeds { result.speed == @speed.units and result.rate == @rate }
+
+  changes = @change
+    .sorted_by(((time, _)) => time)
+    .map(((time, speed)) => SpeedChange { tick: ticks(time), speed: speed.units })
+  if changes.last() is some(last) and last.speed < simulation.min_cruising_speed {
+    fail Invalid { message: "the last --change has to be to at least 0.5, so that the run can end" }
+  }
+
+  Pace { speed: @speed.units, rate: @rate, changes }
+}
 
 pub data SweepOptions {
   max_wait: Duration = 60s,  // the longest that a parcel may wait to get on the loop
@@ -149,7 +162,7 @@ fn Options.conditions(self, parcels: [Parcel]) -> Conditions {
   Conditions { layout, missed: @missed, seed: @seed, pack_ticks: ticks(@pack_time) }
 }
 
-pub fn Options.setup(self, parcels: [Parcel], run: RunOptions = RunOptions {}) -> Setup {
+pub fn Options.setup(self, parcels: [Parcel]) -> Setup {
   // The run gets each of these as it was given, however large it is.
   claim if succeeds {
     layout = result.conditions.layout
@@ -165,7 +178,6 @@ pub fn Options.setup(self, parcels: [Parcel], run: RunOptions = RunOptions {}) -
       and result.conditions.seed == @seed
       and result.conditions.pack_ticks == @pack_time.ms().ceil_div(5)
       and result.max_repeat_laps == @repeat_laps
-      and result.speed == run.speed.units
   }
 
   // Just the carriers that are named are broken. None is named twice, and at least one works.
@@ -182,19 +194,7 @@ pub fn Options.setup(self, parcels: [Parcel], run: RunOptions = RunOptions {}) -
     result.conditions.layout.has_working_pair()
   }
 
-  changes = run.change
-    .sorted_by(((time, _)) => time)
-    .map(((time, speed)) => SpeedChange { tick: ticks(time), speed: speed.units })
-  if changes.last() is some(last) and last.speed < simulation.min_cruising_speed {
-    fail Invalid { message: "the last --change has to be to at least 0.5, so that the run can end" }
-  }
-
-  Setup {
-    conditions: @conditions(parcels),
-    speed: run.speed.units,
-    changes,
-    max_repeat_laps: @repeat_laps,
-  }
+  Setup { conditions: @conditions(parcels), max_repeat_laps: @repeat_laps }
 }
 
 // A time on the command line is never negative.

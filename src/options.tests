@@ -4,14 +4,13 @@ test "a run gets its speed changes in order of time, however they're given" (
   given: List<(Micros, CruisingSpeed)>,
 ) {
   change = given.map(((micros, speed)) => (1us * micros, Speed(speed)))
-  run = RunOptions { change }
-  setup = Options { command: :run(run), manifest: none, carriers: none }.setup([], run)
+  changes = RunOptions { change }.pace().changes
 
   // A change comes after the earlier ones, and after those for the same time that were given first.
-  expect setup.changes.size == given.size
+  expect changes.size == given.size
   for index, (micros, speed) in given {
     place =
       given.count(other => other.0 < micros) + given[..index].count(other => other.0 == micros)
-    expect setup.changes[place].speed == speed.units
+    expect changes[place].speed == speed.units
   }
 }

@@ -13,13 +13,13 @@ pub type CruisingSpeed = Speed where it >= min_cruising_speed
 
 pub data SpeedChange { tick: Size, speed: Speed }
 
-// The changes are in order of time. The last has to be to a cruising speed, or the run never ends.
-pub data Setup {
-  conditions: Conditions,
-  speed: CruisingSpeed,
-  changes: List<SpeedChange> = [],
-  max_repeat_laps: Size,
-} where changes.last()?.speed is none or changes[changes.size - 1].speed >= min_cruising_speed
+// The machine and its driver's settings, which are the same for every run of a sweep.
+pub data Setup { conditions: Conditions, max_repeat_laps: Size }
+
+// How hard one run pushes the loop. The changes are in order of time. The last has to be to a
+// cruising speed, or the run never ends.
+pub data Pace { speed: CruisingSpeed, rate: Rate, changes: List<SpeedChange> = [] }
+  where changes.last()?.speed is none or changes[changes.size - 1].speed >= min_cruising_speed
 
 pub data Outcome {
   fate: Fate,
@@ -78,7 +78,7 @@ pub fn Run.longest_wait(self) -> Size { @outcomes.max_by(each => each.wait)?.wai
 
 // Runs until every parcel has landed in a chute. A breach or a wrong account is a bug in the
 // driver, so it panics.
-pub fn run(setup: Setup, parcels: [Parcel], rate: Rate) -> Run {
+pub fn run(setup: Setup, parcels: [Parcel], pace: Pace) -> Run {
   claim result.outcomes.size == parcels.size
 
   // A sound driver never trips these checks, so no test would notice if they were dropped.
@@ -90,14 +90,14 @@ pub fn run(setup: Setup, parcels: [Parcel], rate: Rate) -> Run {
     last reconcile returned checked and checked == result.outcomes
   }
 
-  run_unless(setup, parcels, rate, _ => false) else panic("the run is never given up")
+  run_unless(setup, parcels, pace, _ => false) else panic("the run is never given up")
 }
 
 // Like `run`, but returns none as soon as the sorter is seen to be doing too badly.
 pub fn run_unless(
   setup: Setup,
   parcels: [Parcel],
-  rate: Rate,
+  pace: Pace,
   gives_up: fn(Plant) -> Bool,
 ) -> Run? {
   claim if result is some(done) {
@@ -110,12 +110,12 @@ pub fn run_unless(
     every Plant.advance(judge) returned _ { judge.breach is none }
   }
 
-  var plant = Plant.new(setup.conditions, parcels, rate)
-  var driver = Driver.new(setup.conditions.layout, setup.speed, setup.max_repeat_laps)
+  var plant = Plant.new(setup.conditions, parcels, pace.rate)
+  var driver = Driver.new(setup.conditions.layout, pace.speed, setup.max_repeat_laps)
   var ledger = Ledger.new(parcels.size)
   var changes_made = 0
   while not plant.is_finished() {
-    while setup.changes.get(changes_made) is some(change) and change.tick <= plant.now {
+    while pace.changes.get(changes_made) is some(change) and change.tick <= plant.now {
       driver.request_speed(change.speed)
       changes_made += 1
     }
@@ -126,7 +126,7 @@ pub fn run_unless(
     if gives_up(plant) { return none }
   }
 
-  outcomes = reconcile(ledger.accounts, plant.trips, rate)
+  outcomes = reconcile(ledger.accounts, plant.trips, pace.rate)
     else panic("the driver's accounts don't match what happened")
 
   var carriers_loaded = 0

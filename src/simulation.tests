@@ -17,11 +17,7 @@ fn small(
 ) -> Setup {
   carriers = small_carriers(spares)
   layout = Layout { feeds: 3, chutes: 5, spares, carriers, broken, chute_capacity }
-  Setup {
-    conditions: Conditions { layout, missed, seed, pack_ticks },
-    speed: 3000,
-    max_repeat_laps,
-  }
+  Setup { conditions: Conditions { layout, missed, seed, pack_ticks }, max_repeat_laps }
 }
 
 fn small_carriers(spares: [Size?]) -> Int { machine.fewest_carriers(3, 5 + spares.size) }
@@ -35,8 +31,14 @@ fn all_but(working: [Size]) -> Set<Size> {
 fn one_chute(feeds: machine.FeedCount, carriers: machine.CarrierCount) -> Setup {
   layout = Layout { feeds, chutes: 1, carriers }
   conditions = Conditions { layout, missed: 0, seed: 1, pack_ticks: 1 }
-  Setup { conditions, speed: 3000, max_repeat_laps: 0 }
+  Setup { conditions, max_repeat_laps: 0 }
 }
+
+fn at_top_speed(rate: Rate) -> Pace { Pace { speed: 3000, rate } }
+
+// Parcels arrive far faster than the loop can take them.
+const rush = at_top_speed(100_000)
+const all_at_once = at_top_speed(Int.max_value())
 
 fn fates(run: Run) -> List<(Fate, Size)> { run.outcomes.map(each => (each.fate, each.repeat_laps)) }
 
@@ -48,7 +50,7 @@ test "each kind of label has its own fate" {
     Parcel { length: 501, chute: 0, label: :double },
     Parcel { length: 300, chute: 5 },
   ]
-  done = run(small(), parcels, 100_000)
+  done = run(small(), parcels, rush)
   expect fates(done) == [
     (:delivered(4), 0),
     (:delivered(1), 0),
@@ -60,18 +62,18 @@ test "each kind of label has its own fate" {
   expect done.carriers_loaded == 1 + 2 + 3 + 2 + 1
 }
 
-test "an empty wave takes no time" { expect run(small(), [], 1).ticks == 0 }
+test "an empty wave takes no time" { expect run(small(), [], at_top_speed(1)).ticks == 0 }
 
 test "parcels from all the feeds at once get no more than a chute's places" {
   parcels = List.filled(12, Parcel { length: 300, chute: 3 })
-  done = run(small(chute_capacity: 4, pack_ticks: 1_000_000), parcels, 100_000)
+  done = run(small(chute_capacity: 4, pack_ticks: 1_000_000), parcels, rush)
   expect fates(done).count(fate => fate == (:delivered(3), 0)) == 4
   expect fates(done).count(fate => fate == (:rejected(:chute_full), 2)) == 8
 }
 
 test "a parcel is delivered on a later lap, once its chute has room" {
   parcels = List.filled(2, Parcel { length: 300, chute: 3 })
-  done = run(small(chute_capacity: 1, pack_ticks: 1000), parcels, 3600)
+  done = run(small(chute_capacity: 1, pack_ticks: 1000), parcels, at_top_speed(3600))
   expect fates(done) == [(:delivered(3), 0), (:delivered(3), 1)]
 }
 
@@ -79,7 +81,7 @@ test "a parcel takes the first of its chutes with room, and the lower of a facin
   // Chute 4 faces its first spare, and two more face each other beyond an idle one and chute 0's.
   setup = small(chute_capacity: 1, pack_ticks: 1_000_000, spares: [4, none, 0, 4, 4])
   length = each(300, 900)
-  done = run(setup, List.filled(5, Parcel { length, chute: 4 }), 1000)
+  done = run(setup, List.filled(5, Parcel { length, chute: 4 }), at_top_speed(1000))
   expect fates(done) == [
     (:delivered(4), 0),
     (:delivered(5), 0),
@@ -92,14 +94,14 @@ test "a parcel takes the first of its chutes with room, and the lower of a facin
 
 test "a label never names a spare, whether it's idle or not" {
   parcels = [Parcel { length: 300, chute: 5 }, Parcel { length: 300, chute: 6 }]
-  done = run(small(spares: [0, none]), parcels, 1000)
+  done = run(small(spares: [0, none]), parcels, at_top_speed(1000))
   expect fates(done) == [(:rejected(:unknown_chute), 0), (:rejected(:unknown_chute), 0)]
 }
 
 test "parcels from all the feeds at once get no more than the places of a chute and its spares" {
   parcels = List.filled(12, Parcel { length: 300, chute: 3 })
   setup = small(chute_capacity: 3, pack_ticks: 1_000_000, spares: [3, 3])
-  done = run(setup, parcels, 100_000)
+  done = run(setup, parcels, rush)
   for chute in [3, 5, 6] {
     expect fates(done).count(fate => fate == (:delivered(chute), 0)) == 3
   }
@@ -110,14 +112,14 @@ test "parcels from all the feeds at once get no more than the places of a chute 
 test "with nothing in the way, every parcel is delivered on its first lap, at any steady speed" {
   speed = each(500, 1234, 3000)
   parcels = wave.generate(40, Mix { long: 50, bad_labels: 0 }, 5, 1)
-  done = run(Setup { ..small(), speed }, parcels, 100_000)
+  done = run(small(), parcels, Pace { ..rush, speed })
   expect fates(done) == parcels.map(parcel => (Fate.delivered(parcel.chute), Size(0)))
 }
 
 test "one working carrier takes a parcel on each lap, while all the feeds compete for it" {
   working = each(0, 17, 36)
   parcels = wave.generate(9, Mix { long: 0, bad_labels: 0 }, 5, 1)
-  done = run(small(broken: all_but([working])), parcels, Int.max_value())
+  done = run(small(broken: all_but([working])), parcels, all_at_once)
   expect fates(done) == parcels.map(parcel => (Fate.delivered(parcel.chute), Size(0)))
 
   // A lap is 37 carriers. The first parcel may wait up to a lap, and the last has a way to ride.
@@ -134,7 +136,7 @@ test "a long parcel gets the only working pair in its turn, even across the seam
   })
 
   // The short parcels need ten laps, and could take a carrier of the pair on every one.
-  done = run(setup, parcels, Int.max_value())
+  done = run(setup, parcels, all_at_once)
   lap = 37 * machine.pitch / machine.travel_per_tick(3000)
   expect done.delivered() == 40 and done.outcomes[3 + place].wait < 4 * lap
 }
@@ -142,16 +144,16 @@ test "a long parcel gets the only working pair in its turn, even across the seam
 test "the loop can stop with orders on their way, and start again" {
   changes = [SpeedChange { tick: 100, speed: 0 }, SpeedChange { tick: 4000, speed: 3000 }]
   parcels = wave.generate(40, Mix { long: 50, bad_labels: 0 }, 5, 1)
-  done = run(Setup { ..small(), changes }, parcels, 100_000)
+  done = run(small(), parcels, Pace { ..rush, changes })
   expect done.outcomes.map(each => each.fate) == parcels.map(parcel => Fate.delivered(parcel.chute))
-  expect done.ticks > run(small(), parcels, 100_000).ticks + 3000
+  expect done.ticks > run(small(), parcels, rush).ticks + 3000
 }
 
 test "a stop begins 5.12 s after it's asked for, and the carriers that pass are counted" {
   // A long parcel ends the run halfway between two carriers, where slip can't change the count.
   parcels = [Parcel { length: 900, chute: 0 }]
-  setup = Setup { ..small(), speed: 1000 }
-  steady = run(setup, parcels, 1)
+  pace = Pace { speed: 1000, rate: 1 }
+  steady = run(small(), parcels, pace)
   expect steady.carriers_passed == steady.ticks * 5 / 700
 
   // The ramps cancel out, so a stop of 1,000 ticks costs just that, unless it begins too late.
@@ -160,7 +162,7 @@ test "a stop begins 5.12 s after it's asked for, and the carriers that pass are 
     SpeedChange { tick: stop_at, speed: 0 },
     SpeedChange { tick: stop_at + 1000, speed: 1000 },
   ]
-  delay = run(Setup { ..setup, changes }, parcels, 1).ticks - steady.ticks
+  delay = run(small(), parcels, Pace { ..pace, changes }).ticks - steady.ticks
   if stop_at == 0 {
     expect (delay - 1000).abs() <= 5
   } else {
@@ -171,13 +173,13 @@ test "a stop begins 5.12 s after it's asked for, and the carriers that pass are 
 test "at a crawl nothing can be timed, so parcels go round until the loop speeds up" {
   changes = [SpeedChange { tick: 0, speed: 300 }, SpeedChange { tick: 40_000, speed: 2000 }]
   parcels = [Parcel { length: 300, chute: 0 }, Parcel { length: 900, chute: 1, label: :double }]
-  done = run(Setup { ..small(max_repeat_laps: 0), speed: 1000, changes }, parcels, 100_000)
+  done = run(small(max_repeat_laps: 0), parcels, Pace { ..rush, speed: 1000, changes })
   expect fates(done) == [(:delivered(0), 2), (:rejected(:conflicting), 2)]
 }
 
 test "when most readings are missed, parcels go round for each of the reasons" {
   parcels = wave.generate(60, Mix { long: 50, bad_labels: 0 }, 5, 1)
-  done = run(small(missed: 70, chute_capacity: 1, max_repeat_laps: 50), parcels, 100_000)
+  done = run(small(missed: 70, chute_capacity: 1, max_repeat_laps: 50), parcels, rush)
   expect done.outcomes.map(each => each.fate) == parcels.map(parcel => Fate.delivered(parcel.chute))
   for problem in Problem.all {
     expect (done.repeat_laps[Int(problem)] == 0) == problem.is_permanent
@@ -186,7 +188,7 @@ test "when most readings are missed, parcels go round for each of the reasons" {
 
 test "a long parcel at the last feed isn't starved by the short ones before it" {
   parcels = wave.generate(300, Mix { long: 15, bad_labels: 0 }, 1, 1)
-  done = run(Setup { ..one_chute(feeds: 6, carriers: 50), speed: 1500 }, parcels, 100_000)
+  done = run(one_chute(feeds: 6, carriers: 50), parcels, Pace { ..rush, speed: 1500 })
 
   // They all arrive at about once, so a parcel that's starved waits far longer than the next.
   for index in 1..parcels.size {
@@ -197,7 +199,7 @@ test "a long parcel at the last feed isn't starved by the short ones before it" 
 // Offers all these parcels at once, to a loop with one chute that never fills. Returns the most
 // carriers that passed between a parcel getting on and the one before it doing so.
 fn worst_overtaking(feeds: machine.FeedCount, parcels: [Parcel]) -> Int {
-  done = run(one_chute(feeds, machine.fewest_carriers(feeds, 1)), parcels, Int.max_value())
+  done = run(one_chute(feeds, machine.fewest_carriers(feeds, 1)), parcels, all_at_once)
   waits = done.outcomes.map(each => each.wait)
   ticks = List.filled_by(waits.size - 1, index => waits[index] - waits[index + 1]).max() else 0
   ticks * machine.travel_per_tick(3000) / machine.pitch
@@ -266,7 +268,7 @@ test "no wave, speed change or missed reading makes the driver break a rule" (
   carriers = List.filled_by(small_carriers(spares), carrier => Size(carrier))
   broken = Set.of(carriers.filter(carrier => ((dead >> carrier) & 1) == 1))
   setup = small(missed, seed, capacity, pack_ticks, spares, broken)
-  done = run(Setup { ..setup, speed: first, changes }, parcels, 100_000)
+  done = run(setup, parcels, Pace { ..rush, speed: first, changes })
   for index, outcome in done.outcomes {
     parcel = parcels[index]
     match outcome.fate {

@@ -1,7 +1,7 @@
 // Searches for the highest rate that the loop can take at each speed.
 import parallel
 import ./machine
-import ./simulation { CruisingSpeed, Run, Setup }
+import ./simulation { CruisingSpeed, Pace, Run, Setup }
 import ./wave { Parcel, Percent, Rate }
 
 const speeds: List<CruisingSpeed> = [1000, 1500, 2000, 2500, 3000]
@@ -70,19 +70,20 @@ pub fn check_chutes(setup: Setup, parcels: [Parcel], targets: Targets) {
   }
 }
 
-// Each speed is searched on a core of its own. They take the place of the setup's speed.
+// Each speed is searched on a core of its own.
 pub fn search(setup: Setup, parcels: [Parcel], targets: Targets) -> Results {
   // No miss is counted just when, at the recommended speed, each of the ten next lower rates down
   // to 100 meets the targets.
   claim if result.recommendation is some(advised) {
-    at_speed = Setup { ..setup, speed: advised.speed }
     (advised.lower_rates.misses == 0) == every steps in 1..=10 {
       lower = advised.rate - 100 * steps
-      lower < 100 or run_within(at_speed, parcels, targets, lower) is not none
+      lower < 100
+        or run_within(setup, parcels, targets, Pace { speed: advised.speed, rate: lower })
+          is not none
     }
   }
 
-  findings = parallel.map(speeds, speed => search_speed(Setup { ..setup, speed }, parcels, targets))
+  findings = parallel.map(speeds, speed => search_speed(setup, parcels, targets, speed))
   recommendation = recommend(setup, parcels, targets, findings)
   Results { findings, recommendation }
 }
@@ -96,35 +97,37 @@ fn recommend(
 ) -> Recommendation? {
   finding = try findings.min_by(each => (-(each.best?.rate else 0), each.speed))
   best = try finding.best
+  pace = Pace { speed: finding.speed, rate: best.rate }
   Recommendation {
-    speed: finding.speed,
-    rate: best.rate,
-    lower_rates: try_lower_rates(
-      Setup { ..setup, speed: finding.speed },
-      parcels,
-      targets,
-      best.rate,
-    ),
+    speed: pace.speed,
+    rate: pace.rate,
+    lower_rates: try_lower_rates(setup, parcels, targets, pace),
     has_pile_up_warning: best.has_pile_up_warning,
     overflowing: finding.overflowing,
   }
 }
 
-fn try_lower_rates(setup: Setup, parcels: [Parcel], targets: Targets, rate: Rate) -> LowerRates {
-  tries = min(lower_steps, (rate - rate_step) / rate_step)
+fn try_lower_rates(setup: Setup, parcels: [Parcel], targets: Targets, pace: Pace) -> LowerRates {
+  tries = min(lower_steps, (pace.rate - rate_step) / rate_step)
   missed = parallel.filled_by(tries, index => {
-    run_within(setup, parcels, targets, rate - (index + 1) * rate_step) is none
+    lower = Pace { ..pace, rate: pace.rate - (index + 1) * rate_step }
+    run_within(setup, parcels, targets, lower) is none
   })
 
   LowerRates { tries, misses: missed.count(is_miss => is_miss) }
 }
 
-// Finds the best rate at the setup's speed, and what rules out the next one up.
-fn search_speed(setup: Setup, parcels: [Parcel], targets: Targets) -> Finding {
+// Finds the best rate at this speed, and what rules out the next one up.
+fn search_speed(
+  setup: Setup,
+  parcels: [Parcel],
+  targets: Targets,
+  speed: CruisingSpeed,
+) -> Finding {
   // A chute is named just when rejects rule out the next rate up, and "chute full" makes up at
   // least half of those that count against the target.
   claim if result.limit is :rejects {
-    next = simulation.run(setup, parcels, (result.best?.rate else 0) + 100)
+    next = simulation.run(setup, parcels, Pace { speed, rate: (result.best?.rate else 0) + 100 })
     full = next.outcomes.count(each => each.fate == :rejected(:chute_full))
     hopeless = parcels.count(parcel => {
       parcel.label is not :clear or parcel.chute >= setup.conditions.layout.chutes
@@ -135,14 +138,12 @@ fn search_speed(setup: Setup, parcels: [Parcel], targets: Targets) -> Finding {
     result.overflowing is none
   }
 
-  best = best_trial(setup, parcels, targets)
+  best = best_trial(setup, parcels, targets, speed)
   next_rate = (best?.rate else 0) + rate_step
-  if next_rate > top_rate(setup.speed) {
-    return Finding { speed: setup.speed, best, limit: :carriers }
-  }
+  if next_rate > top_rate(speed) { return Finding { speed, best, limit: :carriers } }
 
-  (limit, overflowing) = explain_miss(setup, parcels, targets, next_rate)
-  Finding { speed: setup.speed, best, limit, overflowing }
+  (limit, overflowing) = explain_miss(setup, parcels, targets, Pace { speed, rate: next_rate })
+  Finding { speed, best, limit, overflowing }
 }
 
 // The highest rate that's tried: that at which carriers pass, rounded down to a step.
@@ -153,24 +154,26 @@ fn top_rate(speed: CruisingSpeed) -> Rate {
 
 // A rate can miss a target by chance where a higher one meets it, so this can't bisect. It tries
 // each rate from the top down, and gives up on a run as soon as it has missed a target.
-fn best_trial(setup: Setup, parcels: [Parcel], targets: Targets) -> Trial? {
+fn best_trial(setup: Setup, parcels: [Parcel], targets: Targets, speed: CruisingSpeed) -> Trial? {
   // The warning is judged at the very rate that's found.
   claim if result is some(trial) {
-    trial.has_pile_up_warning == needs_pile_up_warning(setup, trial.run, trial.rate)
+    trial.has_pile_up_warning
+      == needs_pile_up_warning(setup, trial.run, Pace { speed, rate: trial.rate })
   }
 
-  for rate in reverse rate_step..=top_rate(setup.speed) by rate_step {
-    run = run_within(setup, parcels, targets, rate) else continue
-    return Trial { rate, run, has_pile_up_warning: needs_pile_up_warning(setup, run, rate) }
+  for rate in reverse rate_step..=top_rate(speed) by rate_step {
+    pace = Pace { speed, rate }
+    run = run_within(setup, parcels, targets, pace) else continue
+    return Trial { rate, run, has_pile_up_warning: needs_pile_up_warning(setup, run, pace) }
   }
 
   none
 }
 
-// The target that a rate misses, and the chute to blame if there is one. The rate is run to its
-// end, since it may miss both targets.
-fn explain_miss(setup: Setup, parcels: [Parcel], targets: Targets, rate: Rate) -> (Limit, Size?) {
-  run = simulation.run(setup, parcels, rate)
+// The target that a pace misses, and the chute to blame if there is one. This run goes to its end,
+// since it may miss both targets.
+fn explain_miss(setup: Setup, parcels: [Parcel], targets: Targets, pace: Pace) -> (Limit, Size?) {
+  run = simulation.run(setup, parcels, pace)
   chutes = setup.conditions.layout.chutes
   limit = targets.missed_by_run(run, parcels, chutes)
     else panic("a run is only given up once it has missed a target")
@@ -199,8 +202,8 @@ fn overflows_most(rejected_full: [Size]) -> Size? {
 }
 
 // Returns none as soon as the run has missed a target.
-fn run_within(setup: Setup, parcels: [Parcel], targets: Targets, rate: Rate) -> Run? {
-  simulation.run_unless(setup, parcels, rate, plant => {
+fn run_within(setup: Setup, parcels: [Parcel], targets: Targets, pace: Pace) -> Run? {
+  simulation.run_unless(setup, parcels, pace, plant => {
     targets.missed_by_totals(plant.avoidable_rejects, parcels.size, plant.longest_wait) is not none
   })
 }
@@ -237,14 +240,14 @@ data Team { packers: Size = 0, deliveries: Size = 0 }
 // A short wave can pile up in the queue, on the loop or in the chutes, at a rate that the sorter
 // couldn't keep up. This says whether the feeds, the carriers or the busiest packer needed over 5%
 // more time for the wave than it took to arrive. A chute's packer shares evenly with its spares'.
-fn needs_pile_up_warning(setup: Setup, run: Run, rate: Rate) -> Bool {
-  arriving = wave.arrival(run.outcomes.size, rate)
+fn needs_pile_up_warning(setup: Setup, run: Run, pace: Pace) -> Bool {
+  arriving = wave.arrival(run.outcomes.size, pace.rate)
   allowed = arriving + arriving / 20
 
   // Only the working carriers share the load.
   layout = setup.conditions.layout
   working = layout.carriers - layout.broken.size
-  travel = machine.travel_per_tick(setup.speed)
+  travel = machine.travel_per_tick(pace.speed)
   carrying = run.carriers_loaded.mul_div(machine.pitch * layout.carriers, travel * working, :floor)
     else panic("the carriers can't need much more time than the run took")
 

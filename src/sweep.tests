@@ -14,32 +14,41 @@ fn small(
   max_repeat_laps: Size = 0,
 ) -> Setup {
   layout = Layout { feeds: 2, chutes: 2, spares, carriers, broken, chute_capacity: 2 }
-  Setup {
-    conditions: Conditions { layout, missed, seed, pack_ticks },
-    speed: 2000,
-    max_repeat_laps,
-  }
+  Setup { conditions: Conditions { layout, missed, seed, pack_ticks }, max_repeat_laps }
 }
+
+const usual_speed = 2000
+
+fn at_rate(rate: Rate) -> Pace { Pace { speed: usual_speed, rate } }
 
 test "the rate that's found meets the targets, and the next one doesn't" {
   (pack_ticks, limit) = each((1, Limit.queue), (1000, Limit.rejects))
   parcels = wave.generate(40, Mix { long: 20, bad_labels: 0 }, 2, 1)
-  finding = search_speed(small(pack_ticks), parcels, Targets { max_wait: 1000, max_rejects: 0 })
+  finding = search_speed(
+    small(pack_ticks),
+    parcels,
+    Targets { max_wait: 1000, max_rejects: 0 },
+    usual_speed,
+  )
   best = finding.best else panic("some rate is slow enough")
   expect finding.limit == limit
-  expect best.run == simulation.run(small(pack_ticks), parcels, best.rate)
+  expect best.run == simulation.run(small(pack_ticks), parcels, at_rate(best.rate))
   expect best.run.rejected() == 0 and best.run.longest_wait() <= 1000
 
-  next = simulation.run(small(pack_ticks), parcels, best.rate + 100)
+  next = simulation.run(small(pack_ticks), parcels, at_rate(best.rate + 100))
   expect if limit is :queue { next.longest_wait() > 1000 } else { next.rejected() > 0 }
 }
 
 test "no chute is named if the queue is the limit, even though one overflows" {
   parcels = List.filled(40, Parcel { length: 300, chute: 1 })
-  finding =
-    search_speed(small(pack_ticks: 1000), parcels, Targets { max_wait: 500, max_rejects: 100 })
+  finding = search_speed(
+    small(pack_ticks: 1000),
+    parcels,
+    Targets { max_wait: 500, max_rejects: 100 },
+    usual_speed,
+  )
   best = finding.best else panic("some rate is slow enough")
-  next = simulation.run(small(pack_ticks: 1000), parcels, best.rate + 100)
+  next = simulation.run(small(pack_ticks: 1000), parcels, at_rate(best.rate + 100))
   expect next.outcomes.any(each => each.fate == :rejected(:chute_full))
   expect finding.limit == :queue and finding.overflowing is none
 }
@@ -56,15 +65,15 @@ test "the rate that's found is the highest that meets the targets, whatever chan
   seed: Int,
 ) {
   set_time_limit(120s)
-  setup = Setup { ..small(pack_ticks, missed, seed, max_repeat_laps: 1), speed: 1000 }
+  setup = small(pack_ticks, missed, seed, max_repeat_laps: 1)
   parcels = wave.generate(10, Mix { long: 30, bad_labels: 10 }, 3, seed)
   targets = Targets { max_wait, max_rejects }
-  finding = search_speed(setup, parcels, targets)
+  finding = search_speed(setup, parcels, targets, 1000)
 
   // At this speed, 5,142 carriers pass in an hour.
   found_rate = finding.best?.rate else 0
   for rate in max(found_rate, 100)..=5100 by 100 {
-    run = simulation.run(setup, parcels, rate)
+    run = simulation.run(setup, parcels, Pace { speed: 1000, rate })
     limit = targets.missed_by_run(run, parcels, 2)
     expect (limit is none) == (rate == found_rate)
     if rate == found_rate + 100 {
@@ -82,30 +91,31 @@ test "the rate that's found is the highest that meets the targets, whatever chan
   }
 }
 
-test "each speed is tried with the rest of the setup as it was given" {
+test "each speed is tried with the setup as it was given" {
   setup = small(max_repeat_laps: 3)
   parcels = [Parcel { length: 300, chute: 0, label: :damaged }]
   findings = search(setup, parcels, Targets { max_wait: 1000, max_rejects: 0 }).findings
   expect findings.map(finding => finding.speed) == [1000, 1500, 2000, 2500, 3000]
   for finding in findings {
     best = finding.best else panic("one parcel never has to queue")
-    expect best.run == simulation.run(Setup { ..setup, speed: finding.speed }, parcels, best.rate)
+    expect best.run
+      == simulation.run(setup, parcels, Pace { speed: finding.speed, rate: best.rate })
   }
 }
 
 test "the search stops at the carriers that pass in an hour, and at the lowest rate" {
   parcels = [Parcel { length: 300, chute: 0 }]
-  easy = search_speed(small(), parcels, Targets { max_wait: 1000, max_rejects: 0 })
+  easy = search_speed(small(), parcels, Targets { max_wait: 1000, max_rejects: 0 }, usual_speed)
   expect easy.best?.rate == 10_200 and easy.limit == :carriers
-  impossible = search_speed(small(), parcels, Targets { max_wait: 0, max_rejects: 0 })
+  impossible = search_speed(small(), parcels, Targets { max_wait: 0, max_rejects: 0 }, usual_speed)
   expect impossible.best is none and impossible.limit == :queue
 }
 
 test "a run is given up one tick past the longest wait that's allowed, and no sooner" {
   parcels = [Parcel { length: 300, chute: 0 }]
-  wait = simulation.run(small(), parcels, 100).longest_wait()
+  wait = simulation.run(small(), parcels, at_rate(100)).longest_wait()
   max_wait = each(wait - 1, wait)
-  finding = search_speed(small(), parcels, Targets { max_wait, max_rejects: 0 })
+  finding = search_speed(small(), parcels, Targets { max_wait, max_rejects: 0 }, usual_speed)
   expect (finding.best is none) == (max_wait < wait)
 }
 
@@ -113,14 +123,18 @@ test "ten lower rates are tried, or as many as there are down to 100" {
   (rate, tries) = each((100, 0), (200, 1), (1000, 9), (1100, 10), (1200, 10))
   (max_wait, misses) = each((1000, 0), (0, tries))
   parcels = [Parcel { length: 300, chute: 0 }]
-  expect try_lower_rates(small(), parcels, Targets { max_wait, max_rejects: 0 }, rate)
+  expect try_lower_rates(small(), parcels, Targets { max_wait, max_rejects: 0 }, at_rate(rate))
     == LowerRates { tries, misses }
 }
 
 test "the lowest rate is found if it's the only one that a packer can keep up with" {
   parcels = List.filled(8, Parcel { length: 300, chute: 0 })
-  finding =
-    search_speed(small(pack_ticks: 7000), parcels, Targets { max_wait: 1000, max_rejects: 0 })
+  finding = search_speed(
+    small(pack_ticks: 7000),
+    parcels,
+    Targets { max_wait: 1000, max_rejects: 0 },
+    usual_speed,
+  )
   expect finding.best?.rate == 100 and finding.limit == :rejects
 }
 
@@ -172,7 +186,7 @@ test "only the recommended speed's overflowing chute is named" {
 test "a rate gets the pile-up warning if a wait is more than a twentieth of the wave" {
   wait = each(10, 11)
   run = run_of([Outcome { fate: :delivered(0), repeat_laps: 0, wait }])
-  expect needs_pile_up_warning(small(), run, 3600) == (wait == 11)
+  expect needs_pile_up_warning(small(), run, at_rate(3600)) == (wait == 11)
 }
 
 test "a rate gets the pile-up warning if the carriers need over a twentieth more time" {
@@ -180,7 +194,7 @@ test "a rate gets the pile-up warning if the carriers need over a twentieth more
   carriers_loaded = each(3, 4)
   outcome = Outcome { fate: :rejected(:no_read), repeat_laps: carriers_loaded - 1, wait: 0 }
   run = Run { ..run_of([outcome]), carriers_loaded }
-  expect needs_pile_up_warning(small(), run, 3600) == (carriers_loaded == 4)
+  expect needs_pile_up_warning(small(), run, at_rate(3600)) == (carriers_loaded == 4)
 }
 
 test "only the working carriers share the load" {
@@ -191,7 +205,7 @@ test "only the working carriers share the load" {
   setup = small(broken: Set.of(List.filled_by(broken, at => Size(at))))
   outcome = Outcome { fate: :rejected(:no_read), repeat_laps: carriers_loaded - 1, wait: 0 }
   run = Run { ..run_of([outcome]), carriers_loaded }
-  expect needs_pile_up_warning(setup, run, 720) == (2 * carriers_loaded > 30 - broken)
+  expect needs_pile_up_warning(setup, run, at_rate(720)) == (2 * carriers_loaded > 30 - broken)
 }
 
 test "a rate gets the pile-up warning if the busiest packer needs over a twentieth more time" {
@@ -199,7 +213,7 @@ test "a rate gets the pile-up warning if the busiest packer needs over a twentie
   pack_ticks: Size = each(420, 421, 1 << 56)
   fates: List<parcel.Fate> = [:delivered(1), :delivered(0), :delivered(1), :rejected(:chute_full)]
   run = run_of(fates.map(fate => Outcome { fate, repeat_laps: 0, wait: 0 }))
-  expect needs_pile_up_warning(small(pack_ticks), run, 3600) == (pack_ticks > 420)
+  expect needs_pile_up_warning(small(pack_ticks), run, at_rate(3600)) == (pack_ticks > 420)
 }
 
 test "a chute's packer and its spares' share their deliveries evenly, however those really fell" {
@@ -209,7 +223,7 @@ test "a chute's packer and its spares' share their deliveries evenly, however th
   setup = small(pack_ticks, spares: [0, 1, 1, none], carriers: 40)
   chutes = each([0, 1, 1, 1, 1], [2, 1, 3, 3, 4], [0, 4, 4, 4, 4])
   run = run_of(chutes.map(chute => Outcome { fate: :delivered(chute), repeat_laps: 0, wait: 0 }))
-  expect needs_pile_up_warning(setup, run, 3600) == (pack_ticks > 787)
+  expect needs_pile_up_warning(setup, run, at_rate(3600)) == (pack_ticks > 787)
 }
 
 test "the warning is judged at the very rate that's found" {
@@ -217,7 +231,12 @@ test "the warning is judged at the very rate that's found" {
   // 201, that's about 19 ticks more or less, so one of these would be judged wrongly.
   pack_ticks: Size = each(3780, 3781)
   parcels = List.filled(10, Parcel { length: 300, chute: 0 })
-  finding = search_speed(small(pack_ticks), parcels, Targets { max_wait: 1000, max_rejects: 0 })
+  finding = search_speed(
+    small(pack_ticks),
+    parcels,
+    Targets { max_wait: 1000, max_rejects: 0 },
+    usual_speed,
+  )
   best = finding.best else panic("the chute holds what the packer is behind by")
   expect best.rate == 200 and best.has_pile_up_warning == (pack_ticks > 3780)
 }

@@ -5,7 +5,7 @@ import ../main {
   with_tool,
 }
 import ../report
-import ../simulation { Setup, SpeedChange }
+import ../simulation { Pace, SpeedChange }
 
 test "a run reports on every parcel, and a seed repeats it" with scenarios {
   with_tool(() => {
@@ -76,7 +76,7 @@ test "the help describes every option" with scenarios {
 
 test "a run is given every option, in the simulation's units" with scenarios {
   changes = [SpeedChange { tick: 600, speed: 0 }, SpeedChange { tick: 2400, speed: 2900 }]
-  run = simulation.run(Setup { ..unusual_setup(), changes }, unusual_wave(), 6100)
+  run = simulation.run(unusual_setup(), unusual_wave(), Pace { speed: 1750, rate: 6100, changes })
   with_tool(() => {
     command = "run {unusual} --speed 1.75 --rate 6100 --change 3s=0 --change 12s=2.9"
     expect run_command(command).stdout == report.summary(run)
