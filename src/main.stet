@@ -8,7 +8,7 @@ import ./manifest
 import ./options { Invalid, Options }
 import ./report
 import ./simulation
-import ./sweep { MissingChutes }
+import ./sweep
 import ./wave { Mix, Parcel }
 
 // A sweep of this many parcels or more says that it may be slow.
@@ -57,16 +57,8 @@ fn answer(given: Options, parcels: [Parcel]) -> Text {
       }
     }
     :sweep(chosen) => {
-      if parcels.is_empty() {
-        fail Invalid { message: "a sweep needs at least one parcel" }
-      }
-
-      setup = given.setup(parcels)
       targets = chosen.targets()
-      sweep.check_chutes(setup, parcels, targets) catch MissingChutes(missing) {
-        fail Invalid { message: explain(missing, parcels.size) }
-      }
-
+      setup = given.sweep_setup(parcels, targets)
       if parcels.size >= long_wave {
         Log.line("sorter: a sweep of this many parcels can take minutes")
       }
@@ -74,13 +66,6 @@ fn answer(given: Options, parcels: [Parcel]) -> Text {
       report.capacity(sweep.search(setup, parcels, targets))
     }
   }
-}
-
-fn explain(missing: MissingChutes, parcels: Size) -> LogLine {
-  var line: LogLine = "the loop has no chute for {missing.strays} of the {parcels} parcels, which"
-  line.add(" is more than --max-rejects allows. The manifest names chutes up to")
-  line.add(" {missing.highest + 1}, so check --chutes")
-  line
 }
 
 fn main() -> u8 {

@@ -1,4 +1,6 @@
 // The command line, and how it maps to the simulation's units.
+part options/refusals
+
 import cli
 import ./machine { Capacity, ChuteCount, FeedCount, Layout, SpareCount }
 import ./plant { Conditions, MissPercent }
@@ -58,10 +60,7 @@ pub fn RunOptions.pace(self) -> Pace {
   changes = @change
     .sorted_by(((time, _)) => time)
     .map(((time, speed)) => SpeedChange { tick: ticks(time), speed: speed.units })
-  if changes.last() is some(last) and last.speed < simulation.min_cruising_speed {
-    fail Invalid { message: "the last --change has to be to at least 0.5, so that the run can end" }
-  }
-
+  check_last_change(changes)
   Pace { speed: @speed.units, rate: @rate, changes }
 }
 
@@ -86,81 +85,6 @@ pub type CruisingSpeed = MetersPerSecond where 0.5 <= it <= 3
 
 // It has no upper limit, so that any number that's too high is refused with the loop's own count.
 pub type CarrierNumber = Int where it >= 1
-
-pub data Invalid { message: LogLine }
-
-// How many spares --give asks for, for each ordinary chute. It's none for one that isn't named.
-fn Options.given_spares(self) -> List<Size?> {
-  var given = List<Size?>.filled(@chutes, none)
-  for (number, count) in @give {
-    if number > @chutes {
-      fail Invalid { message: "--give names chute {number}, but --chutes is {@chutes}" }
-    }
-
-    if given[number - 1] is not none {
-      fail Invalid { message: "--give names chute {number} twice" }
-    }
-
-    given[number - 1] = count
-  }
-
-  total = given.sum(count => count else 0)
-  if total > @spares {
-    fail Invalid { message: "--give comes to {total} in all, but --spares is {@spares}" }
-  }
-
-  given
-}
-
-// The carriers that --broken names, counting from 0, on a loop that has this many.
-fn Options.broken_carriers(self, carriers: Size) -> Set<Size> {
-  if @broken.first_where(number => number > carriers) is some(number) {
-    fail Invalid {
-      message: "--broken names carrier {number}, but the loop has {carriers} carriers",
-    }
-  }
-
-  var broken = Set<Size>()
-  for number in @broken {
-    if not broken.add(number - 1) {
-      fail Invalid { message: "--broken names carrier {number} twice" }
-    }
-  }
-
-  if broken.size == carriers {
-    fail Invalid { message: "--broken leaves no carrier working" }
-  }
-
-  broken
-}
-
-fn Options.conditions(self, parcels: [Parcel]) -> Conditions {
-  all_chutes = ChuteCount.of(@chutes + @spares)
-    else fail Invalid { message: "--chutes and --spares can come to at most {machine.max_chutes}" }
-
-  fewest = machine.fewest_carriers(@feeds, all_chutes)
-  carriers = @carriers else fewest
-  if carriers < fewest {
-    fail Invalid { message: "these feeds and chutes need at least {fewest} carriers" }
-  }
-
-  layout = Layout {
-    feeds: @feeds,
-    chutes: @chutes,
-    spares: spares.assign(@spares, @given_spares(), parcels),
-    carriers,
-    broken: @broken_carriers(carriers),
-    chute_capacity: @chute_size,
-  }
-
-  // Such a parcel would wait at its feed forever, and the run would never end.
-  if not layout.has_working_pair()
-      and parcels.any(parcel => parcel.length > machine.max_single_length) {
-    fail Invalid { message: "a long parcel needs two adjacent carriers, and --broken leaves none" }
-  }
-
-  Conditions { layout, missed: @missed, seed: @seed, pack_ticks: ticks(@pack_time) }
-}
 
 pub fn Options.setup(self, parcels: [Parcel]) -> Setup {
   // The run gets each of these as it was given, however large it is.
@@ -194,7 +118,34 @@ pub fn Options.setup(self, parcels: [Parcel]) -> Setup {
     result.conditions.layout.has_working_pair()
   }
 
-  Setup { conditions: @conditions(parcels), max_repeat_laps: @repeat_laps }
+  layout = @layout(parcels)
+  check_long_parcels(layout, parcels)
+  conditions = Conditions { layout, missed: @missed, seed: @seed, pack_ticks: ticks(@pack_time) }
+  Setup { conditions, max_repeat_laps: @repeat_laps }
+}
+
+// The same setup as a run's, but a sweep asks more of its wave.
+pub fn Options.sweep_setup(self, parcels: [Parcel], targets: Targets) -> Setup {
+  check_has_parcels(parcels)
+  setup = @setup(parcels)
+  check_chutes(setup.conditions.layout, parcels, targets)
+  setup
+}
+
+fn Options.layout(self, parcels: [Parcel]) -> Layout {
+  // Each of these can refuse, so their order decides which of several mistakes is reported.
+  carriers = @carrier_count()
+  given = @given_spares()
+  broken = @broken_carriers(carriers)
+
+  Layout {
+    feeds: @feeds,
+    chutes: @chutes,
+    spares: spares.assign(@spares, given, parcels),
+    carriers,
+    broken,
+    chute_capacity: @chute_size,
+  }
 }
 
 // A time on the command line is never negative.

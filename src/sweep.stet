@@ -50,26 +50,6 @@ pub data Results {
   recommendation: Recommendation?,  // none if no rate meets the targets at any speed
 }
 
-pub data MissingChutes {
-  strays: Size,   // how many parcels have no chute on the loop
-  highest: Size,  // the highest chute that any parcel names, counting from 0
-}
-
-// Strays load no packer and don't count against the targets, so many would inflate the rate that
-// a search finds.
-pub fn check_chutes(setup: Setup, parcels: [Parcel], targets: Targets) {
-  // It fails just when over max_rejects percent of the parcels have no chute.
-  claim fails
-    == (parcels.count(parcel => parcel.chute >= setup.conditions.layout.chutes) * 100_00
-      > targets.max_rejects.units * parcels.size)
-
-  strays = parcels.count(parcel => parcel.chute >= setup.conditions.layout.chutes)
-  if targets.is_over_max_rejects(strays, parcels.size) {
-    highest = parcels.max_by(parcel => parcel.chute) else panic("there's at least one stray")
-    fail MissingChutes { strays, highest: highest.chute }
-  }
-}
-
 // Each speed is searched on a core of its own.
 pub fn search(setup: Setup, parcels: [Parcel], targets: Targets) -> Results {
   // No miss is counted just when, at the recommended speed, each of the ten next lower rates down
@@ -209,7 +189,7 @@ fn run_within(setup: Setup, parcels: [Parcel], targets: Targets, pace: Pace) -> 
 }
 
 // Whether this many parcels are over max_rejects percent of the wave.
-fn Targets.is_over_max_rejects(self, count: Int, wave_size: Size) -> Bool {
+pub fn Targets.is_over_max_rejects(self, count: Int, wave_size: Size) -> Bool {
   count * 100_00 > @max_rejects.units * wave_size
 }
 
