@@ -5,7 +5,7 @@
 import cli
 import io
 import ./manifest
-import ./options { Invalid, Options }
+import ./options { Invalid, Options, RunOptions, SweepOptions }
 import ./report
 import ./simulation
 import ./sweep
@@ -44,28 +44,32 @@ fn answer(given: Options, parcels: [Parcel]) -> Text {
     == Int(succeeds and given.command is :sweep(_) and parcels.size >= 100_000)
 
   match given.command {
-    :run(chosen) => {
-      pace = chosen.pace()
-      setup = given.setup(parcels)
-      run = simulation.run(setup, parcels, pace)
-      if chosen.ledger {
-        report.ledger(run, parcels, given.spares > 0)
-      } else if chosen.by_chute {
-        report.by_chute(run, parcels, setup.conditions.layout)
-      } else {
-        report.summary(run)
-      }
-    }
-    :sweep(chosen) => {
-      targets = chosen.targets()
-      setup = given.sweep_setup(parcels, targets)
-      if parcels.size >= long_wave {
-        Log.line("sorter: a sweep of this many parcels can take minutes")
-      }
-
-      report.capacity(sweep.search(setup, parcels, targets))
-    }
+    :run(chosen) => answer_run(given, chosen, parcels)
+    :sweep(chosen) => answer_sweep(given, chosen, parcels)
   }
+}
+
+fn answer_run(given: Options, chosen: RunOptions, parcels: [Parcel]) -> Text {
+  pace = chosen.pace()
+  setup = given.setup(parcels)
+  run = simulation.run(setup, parcels, pace)
+  if chosen.ledger {
+    report.ledger(run, parcels, given.spares > 0)
+  } else if chosen.by_chute {
+    report.by_chute(run, parcels, setup.conditions.layout)
+  } else {
+    report.summary(run)
+  }
+}
+
+fn answer_sweep(given: Options, chosen: SweepOptions, parcels: [Parcel]) -> Text {
+  targets = chosen.targets()
+  setup = given.sweep_setup(parcels, targets)
+  if parcels.size >= long_wave {
+    Log.line("sorter: a sweep of this many parcels can take minutes")
+  }
+
+  report.capacity(sweep.search(setup, parcels, targets))
 }
 
 fn main() -> u8 {
