@@ -102,13 +102,13 @@ test "a full chute is blamed for the lap, even if its spare is then passed too s
 }
 
 // The one feed's transmitter is 15 positions before that of chute 4, and 25 before the reject's.
-const long_loop = Layout { feeds: 1, chutes: 10, carriers: 33, chute_capacity: 1000 }
+const ten_chutes = Layout { feeds: 1, chutes: 10, carriers: 33, chute_capacity: 1000 }
 
 // Sorts these parcels, while the loop is asked for each of these speeds in turn, 5 seconds apart.
 fn worst_errors(parcels: [Parcel], speeds: [Speed], hardship: Hardship) -> Errors {
   // At this rate, parcels come at all points between one tag and the next.
-  var plant = Plant.new(Conditions { layout: long_loop, missed: 0, seed: 1 }, parcels, 1700)
-  var driver = Driver.new(long_loop, speeds[0], 100)
+  var plant = Plant.new(Conditions { layout: ten_chutes, missed: 0, seed: 1 }, parcels, 1700)
+  var driver = Driver.new(ten_chutes, speeds[0], 100)
   var ledger = Ledger.new(parcels.size), worst = Errors {}
   while not plant.is_finished() {
     if speeds.get(plant.now / 1000) is some(speed) { driver.request_speed(speed) }

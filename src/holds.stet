@@ -2,7 +2,7 @@
 // then leave alone. Without this, they take enough carriers to keep a long parcel at the last feed
 // waiting for minutes. A hold is only a courtesy: it's the ring that reserves carriers.
 import ./machine { Layout }
-import ./ring { Ring, behind }
+import ./ring { Ring, next_carrier }
 
 data Hold { lead: Size, is_long: Bool }
 data Request { feed: Size, is_long: Bool }
@@ -20,7 +20,7 @@ pub fn Holds.new(layout: Layout) -> Holds {
 // Whether the carriers that a parcel would take at this position are free of holds.
 pub fn Holds.allow(self, ring: Ring, position: Size, is_long: Bool) -> Bool {
   lead = ring.carrier_at(position)
-  not @is_held[lead] and not (is_long and @is_held[behind(lead, @is_held.size)])
+  not @is_held[lead] and not (is_long and @is_held[next_carrier(lead, @is_held.size)])
 }
 
 // A feed keeps its place in the line until its parcel is launched.
@@ -60,5 +60,5 @@ pub fn Holds.end_arrived(edit self, ring: Ring) {
 
 fn Holds.mark(edit self, hold: Hold, is_held: Bool) {
   @is_held[hold.lead] = is_held
-  if hold.is_long { @is_held[behind(hold.lead, @is_held.size)] = is_held }
+  if hold.is_long { @is_held[next_carrier(hold.lead, @is_held.size)] = is_held }
 }

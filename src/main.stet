@@ -12,7 +12,7 @@ import ./sweep
 import ./wave { Mix, Parcel }
 
 // A sweep of this many parcels or more says that it may be slow.
-const long_wave = 100_000
+const min_parcels_for_notice = 100_000
 
 fn load_wave(given: Options) -> List<Parcel> {
   if given.manifest is some(file) { return read_manifest(file.path()) }
@@ -65,7 +65,7 @@ fn answer_run(given: Options, chosen: RunOptions, parcels: [Parcel]) -> Text {
 fn answer_sweep(given: Options, chosen: SweepOptions, parcels: [Parcel]) -> Text {
   targets = chosen.targets()
   setup = given.sweep_setup(parcels, targets)
-  if parcels.size >= long_wave {
+  if parcels.size >= min_parcels_for_notice {
     Log.line("sorter: a sweep of this many parcels can take minutes")
   }
 

@@ -44,12 +44,12 @@ pub type Command =
   | sweep(SweepOptions)  // find the highest rate that the loop can take at each speed
 
 pub data RunOptions {
-  rate: Rate = 9000,           // how many parcels arrive in an hour
-  speed: CruisingSpeed = 2.5,  // the loop's speed, in meters a second
-  ledger: Bool = false,        // print a CSV row for each parcel, in place of the summary
-  by_chute: Bool = false,      // print a CSV row for each chute, in place of the summary
+  rate: Rate = 9000,                     // how many parcels arrive in an hour
+  speed: CruisingMetersPerSecond = 2.5,  // the loop's speed, in meters a second
+  ledger: Bool = false,                  // print a CSV row for each parcel, in place of the summary
+  by_chute: Bool = false,                // print a CSV row for each chute, in place of the summary
   // ask for a new speed at this time, as in 90s=1.2. 0 stops the loop
-  change: List<(Duration, Speed)> = [],
+  change: List<(Duration, MetersPerSecond)> = [],
 } where not (ledger and by_chute), "--ledger and --by-chute can't be used together"
 
 pub RunOptions is cli.Cli { speed as "--speed M/S", change as "--change TIME=M/S" }
@@ -78,10 +78,9 @@ pub fn SweepOptions.targets(self) -> Targets {
   Targets { max_wait: @max_wait.ms() / machine.tick_ms, max_rejects: @max_rejects }
 }
 
-// Its units are the machine's millimeters a second.
-pub type MetersPerSecond = Decimal(3)
-pub type Speed = MetersPerSecond where 0 <= it <= 3
-pub type CruisingSpeed = MetersPerSecond where 0.5 <= it <= 3
+// A speed as it's typed. Its `units` are the millimeters a second that machine.Speed counts.
+pub type MetersPerSecond = Decimal(3) where 0 <= it <= 3
+pub type CruisingMetersPerSecond = MetersPerSecond where 0.5 <= it <= 3
 
 // It has no upper limit, so that any number that's too high is refused with the loop's own count.
 pub type CarrierNumber = Int where it >= 1

@@ -3,7 +3,7 @@ import ./hardware { Hardware, Motion, Order }
 import ./machine { belt_travel_per_tick, exit_run, is_within_slip, mm, pitch, warning }
 import ./motion { Plan }
 import ./odometer { Odometer }
-import ./ring { Ring, behind }
+import ./ring { Ring, next_carrier }
 
 // How long until a parcel whose lead is at a transmitter has its middle at that transmitter's feed
 // or chute. It's none if the loop is too slow for the plan to say.
@@ -44,7 +44,7 @@ pub fn send(ring: Ring, transmitter: Size, delay: Size, motion: Motion) {
 
   // Each of the parcel's carriers gets the same order, and no other carrier gets one.
   spec lead = ring.carrier_at(transmitter)
-  spec next = behind(lead, ring.slots.size)
+  spec next = next_carrier(lead, ring.slots.size)
   claim Hardware.transmit.calls.map(call => call.args.order.carrier)
     == if ring.slots[next] is :tail { [lead, next] } else { [lead] }
   claim before Hardware.transmit(position, order) {
@@ -64,7 +64,7 @@ pub fn send(ring: Ring, transmitter: Size, delay: Size, motion: Motion) {
   Hardware.transmit(transmitter, Order { carrier, delay, motion })
   if load.is_long {
     Hardware.transmit(transmitter, Order {
-      carrier: behind(carrier, ring.slots.size),
+      carrier: next_carrier(carrier, ring.slots.size),
       delay,
       motion,
     })

@@ -137,7 +137,7 @@ fn Plant.perform(edit self, action: Action) {
   }
 }
 
-fn Plant.trip(edit self, breach: Breach) { @breach = @breach else breach }
+fn Plant.record_breach(edit self, breach: Breach) { @breach = @breach else breach }
 
 // The slip stays the same for this many carriers, so that its error builds up.
 const slip_period = 16

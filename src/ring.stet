@@ -16,7 +16,7 @@ pub type Ring {
 } where slots.size >= 2, head < slots.size
   // The carrier behind a long parcel's lead is its tail, and there are no other tails.
   claim every carrier in 0..@slots.size {
-    needs_tail(@slots[carrier]) == (@slots[behind(carrier, @slots.size)] is :tail)
+    needs_tail(@slots[carrier]) == (@slots[next_carrier(carrier, @slots.size)] is :tail)
   }
 
   // A broken carrier never has a parcel, and no working one is ever taken for broken.
@@ -35,7 +35,7 @@ spec fn is_lead_of(slot: Slot, serial: Int) -> Bool {
 }
 
 // The carrier that follows this one round a loop of `carriers`.
-pub fn behind(carrier: Size, carriers: Size) -> Size {
+pub fn next_carrier(carrier: Size, carriers: Size) -> Size {
   require carrier < carriers
   claim result == (carrier + 1) % carriers
 
@@ -55,7 +55,7 @@ pub fn Ring.advance(edit self) {
     @carrier_at(position) == (old self).carrier_at(position - 1)
   }
 
-  @head = behind(@head, @slots.size)
+  @head = next_carrier(@head, @slots.size)
 }
 
 pub fn Ring.carrier_at(self, position: Size) -> Size {
@@ -73,7 +73,7 @@ pub fn Ring.load_at(self, position: Size) -> Load? {
 // Whether a parcel could have the carrier at this position as its lead.
 pub fn Ring.has_room(self, position: Size, is_long: Bool) -> Bool {
   lead = @carrier_at(position)
-  @slots[lead] is :empty and (not is_long or @slots[behind(lead, @slots.size)] is :empty)
+  @slots[lead] is :empty and (not is_long or @slots[next_carrier(lead, @slots.size)] is :empty)
 }
 
 // Admits a parcel, and gives it the carrier at this position, and the one behind if it's long.
@@ -89,7 +89,7 @@ pub fn Ring.reserve(edit self, position: Size, is_long: Bool) {
 
   lead = @carrier_at(position)
   @slots[lead] = :lead(Load { serial: @admitted, is_long })
-  if is_long { @slots[behind(lead, @slots.size)] = :tail }
+  if is_long { @slots[next_carrier(lead, @slots.size)] = :tail }
   @admitted += 1
 }
 
@@ -114,6 +114,6 @@ pub fn Ring.release(edit self, position: Size) {
   load = @load_at(position) else panic("callers prove that there's a parcel here")
   lead = @carrier_at(position)
   @slots[lead] = :empty
-  if load.is_long { @slots[behind(lead, @slots.size)] = :empty }
+  if load.is_long { @slots[next_carrier(lead, @slots.size)] = :empty }
   @released = proof_only(@released + [load.serial])
 }

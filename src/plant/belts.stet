@@ -42,14 +42,14 @@ fn Plant.receive(edit self, transmitter: Size, order: Order) {
   past = @distance_past(transmitter, order.carrier, 0)
   is_in_range = -pitch - rail_overhang <= past <= rail_overhang
   if not (is_in_range and @conditions.layout.has_transmitter(transmitter)) {
-    return @trip(:out_of_range)
+    return @record_breach(:out_of_range)
   }
 
   // A broken carrier's belt never runs, so a parcel that's put on it counts as misplaced.
-  if @conditions.layout.broken.has(order.carrier) { return @trip(:carrier_broken) }
+  if @conditions.layout.broken.has(order.carrier) { return @record_breach(:carrier_broken) }
 
   edit belt = @belts[order.carrier]
-  if belt.stops_at > @now { return @trip(:carrier_busy) }
+  if belt.stops_at > @now { return @record_breach(:carrier_busy) }
   belt.motion = order.motion
   belt.starts_at = @now + order.delay
   belt.stops_at = belt.starts_at + running_ticks(order.motion)
@@ -68,12 +68,12 @@ fn running_ticks(motion: Motion) -> Int {
 fn Plant.start_belt(edit self, carrier: Size) {
   rider = @rider_on(carrier) else return
   belt = @belts[carrier]
-  if belt.motion is :load { return @trip(:collision) }
+  if belt.motion is :load { return @record_breach(:collision) }
 
   is_front = belt.cargo is :front(_)
   if rider.is_long {
     partner = @belts[(if is_front { carrier + 1 } else { carrier - 1 }).floor_mod(@belts.size)]
-    if partner.starts_at != @now or partner.motion != belt.motion { return @trip(:torn) }
+    if partner.starts_at != @now or partner.motion != belt.motion { return @record_breach(:torn) }
   }
 
   if not is_front { return }
@@ -103,13 +103,13 @@ fn Plant.merge(edit self, feed: Size, serial: Size) {
   front = @carrier_under(position, -length * mm / 2)
   back = @carrier_under(position, length * mm / 2)
   is_long = length > machine.max_single_length
-  if back != (front + Int(is_long)) % @belts.size { return @trip(:misplaced) }
+  if back != (front + Int(is_long)) % @belts.size { return @record_breach(:misplaced) }
 
   for carrier in [front, back] {
     belt = @belts[carrier]
-    if belt.cargo is not :nothing { return @trip(:collision) }
+    if belt.cargo is not :nothing { return @record_breach(:collision) }
     is_loading = belt.motion is :load and belt.starts_at <= @now < belt.stops_at
-    if not is_loading { return @trip(:misplaced) }
+    if not is_loading { return @record_breach(:misplaced) }
   }
 
   @belts[back].cargo = :back

@@ -30,11 +30,11 @@ fn Plant.drop(edit self, carrier: Size, side: Side) {
   if rider.is_long { @belts[(carrier + 1) % @belts.size].cargo = :nothing }
 
   parcel = @parcels[@trips[rider.serial].parcel]
-  landing = @chute_beside(carrier, rider, parcel.length, side) else return @trip(:spilled)
+  landing = @chute_beside(carrier, rider, parcel.length, side) else return @record_breach(:spilled)
   if landing is :customer(chute) {
     is_served = @conditions.layout.serves(chute) == parcel.chute
-    if parcel.label is not :clear or not is_served { return @trip(:missorted) }
-    if rider.across.abs() > max_off_center { return @trip(:off_center) }
+    if parcel.label is not :clear or not is_served { return @record_breach(:missorted) }
+    if rider.across.abs() > max_off_center { return @record_breach(:off_center) }
     @fill_chute(chute)
   } else if parcel.is_deliverable(@conditions.layout.chutes) {
     @avoidable_rejects += 1
@@ -66,7 +66,7 @@ fn Plant.chute_beside(self, carrier: Size, rider: Rider, length: Length, side: S
 fn Plant.fill_chute(edit self, index: Size) {
   edit chute = @chutes[index]
   chute.catch_up(@now, @conditions.pack_ticks)
-  if chute.level >= @conditions.layout.chute_capacity { return @trip(:overfilled) }
+  if chute.level >= @conditions.layout.chute_capacity { return @record_breach(:overfilled) }
   if chute.level == 0 { chute.next_packed_at = @now + @conditions.pack_ticks }
   chute.level += 1
 }

@@ -43,6 +43,6 @@ fn Plant.launch_after(edit self, feed: Size, delay: Size) {
 }
 
 fn Plant.clear_gate(edit self, feed: Size) {
-  if (@signals.gates & feed_bit(feed)) == 0 { @trip(:no_parcel_at_gate) }
+  if (@signals.gates & feed_bit(feed)) == 0 { @record_breach(:no_parcel_at_gate) }
   @signals.gates &= ~feed_bit(feed)
 }
