@@ -260,7 +260,7 @@ fn Driver.merge(edit self, feed: Size, overshoot: Int) {
 
   length = @feeds.ready(feed) else return
   transmitter = machine.feed_transmitter(feed)
-  is_long = length > machine.max_single_length
+  is_long = machine.needs_two_carriers(length)
   if not (@ring.has_room(transmitter, is_long) and @holds.allow(@ring, transmitter, is_long)) {
     return @holds.join_line(feed, is_long)
   }

@@ -30,8 +30,11 @@ pub type Length = Int where min_length <= it <= max_length
 pub const min_length = 100
 pub const max_length = 1200
 
-// A longer parcel needs two carriers.
+// The longest parcel that fits on one carrier.
 pub const max_single_length = 500
+
+// Such a parcel is called long.
+pub fn needs_two_carriers(length: Length) -> Bool { length > max_single_length }
 
 // Every belt, on a feed or on a carrier, runs at 2 m/s.
 pub const belt_travel_per_tick = 2000 * tick_ms

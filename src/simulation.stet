@@ -131,7 +131,7 @@ pub fn run_unless(
 
   var carriers_loaded = 0
   for index, outcome in outcomes {
-    carriers = if parcels[index].length > machine.max_single_length { 2 } else { 1 }
+    carriers = if machine.needs_two_carriers(parcels[index].length) { 2 } else { 1 }
     carriers_loaded += carriers * (1 + outcome.repeat_laps)
   }
 

@@ -81,7 +81,7 @@ fn Options.broken_carriers(self, carriers: Size) -> Set<Size> {
 // end.
 fn check_long_parcels(layout: Layout, parcels: [Parcel]) {
   if not layout.has_working_pair()
-      and parcels.any(parcel => parcel.length > machine.max_single_length) {
+      and parcels.any(parcel => machine.needs_two_carriers(parcel.length)) {
     fail Invalid { message: "a long parcel needs two adjacent carriers, and --broken leaves none" }
   }
 }

@@ -102,6 +102,8 @@ fn Plant.merge(edit self, feed: Size, serial: Size) {
   position = machine.feed_transmitter(feed) + machine.warning
   front = @carrier_under(position, -length * mm / 2)
   back = @carrier_under(position, length * mm / 2)
+
+  // This doesn't ask machine.needs_two_carriers, since it has to judge the driver, which does.
   is_long = length > machine.max_single_length
   if back != (front + Int(is_long)) % @belts.size { return @record_breach(:misplaced) }
 
