@@ -52,6 +52,8 @@ pub data Results {
 
 // Each speed is searched on a core of its own.
 pub fn search(setup: Setup, parcels: [Parcel], targets: Targets) -> Results {
+  claim (result.recommendation is none) == result.findings.all(finding => finding.best is none)
+
   // No miss is counted just when, at the recommended speed, each of the ten next lower rates down
   // to 100 meets the targets.
   claim if result.recommendation is some(advised) {
@@ -88,11 +90,25 @@ fn recommend(
 }
 
 fn try_lower_rates(setup: Setup, parcels: [Parcel], targets: Targets, pace: Pace) -> LowerRates {
+  claim (result.misses == 0) == every steps in 1..=10 {
+    rate = pace.rate - 100 * steps
+    rate < 100 or run_within(setup, parcels, targets, Pace { ..pace, rate }) is not none
+  }
+
   tries = min(lower_steps, (pace.rate - rate_step) / rate_step)
   missed = parallel.filled_by(tries, index => {
     lower = Pace { ..pace, rate: pace.rate - (index + 1) * rate_step }
     run_within(setup, parcels, targets, lower) is none
   })
+
+  // The claim counts steps from 1, and the list from 0.
+  prove every steps in 1..=10 {
+    rate = pace.rate - 100 * steps
+    rate < 100
+      or steps <= tries
+        and missed[steps - 1]
+          == (run_within(setup, parcels, targets, Pace { ..pace, rate }) is none)
+  }
 
   LowerRates { tries, misses: missed.count(is_miss => is_miss) }
 }
