@@ -2,9 +2,38 @@ import ./ledger { Ledger }
 import ./machine { Length, mm, pitch }
 import ./parcel { Problem }
 import ./plant { Conditions, Errors, Hardship, MissPercent, Period, Plant, advance_under }
-import ./wave { Parcel }
+import ./simulation { CruisingSpeed }
+import ./wave { Parcel, Rate }
 
 const layout = Layout { feeds: 2, chutes: 3, carriers: 30 }
+
+// A driver, the plant that it runs and the ledger that it writes to.
+data Rig { plant: Plant, driver: Driver, ledger: Ledger }
+
+fn Rig.new(
+  conditions: Conditions,
+  parcels: [Parcel],
+  rate: Rate,
+  speed: Speed,
+  max_repeat_laps: Size = 2,
+) -> Rig {
+  Rig {
+    plant: Plant.new(conditions, parcels, rate),
+    driver: Driver.new(conditions.layout, speed, max_repeat_laps),
+    ledger: Ledger.new(parcels.size),
+  }
+}
+
+// The driver's half of a tick, for a test that looks or steps in before the plant's half.
+fn Rig.tick_driver(edit self) {
+  with Hardware = edit @plant, Journal = edit @ledger { @driver.tick() }
+}
+
+fn Rig.tick(edit self) {
+  @tick_driver()
+  @plant.advance()
+  expect @plant.breach is none
+}
 
 test "whenever the driver is sure where the loop is, it's right to within 40 mm" (
   first: Speed,
@@ -12,23 +41,19 @@ test "whenever the driver is sure where the loop is, it's right to within 40 mm"
   missed: MissPercent,
   seed: Int,
 ) {
-  var plant = Plant.new(Conditions { layout, missed, seed }, [], 1)
-  var driver = Driver.new(layout, first, 2)
-  var ledger = Ledger.new(0)
-  driver.request_speed(second)
+  var rig = Rig.new(Conditions { layout, missed, seed }, [], rate: 1, speed: first)
+  rig.driver.request_speed(second)
   for _ in 0..10_000 {
-    with Hardware = edit plant, Journal = edit ledger { driver.tick() }
-    if driver.odometer.overshoot() is some(overshoot) and overshoot >= 0 {
-      believed = driver.ring.head * pitch + overshoot
+    rig.tick_driver()
+    if rig.driver.odometer.overshoot() is some(overshoot) and overshoot >= 0 {
+      believed = rig.driver.ring.head * pitch + overshoot
       lap = layout.carriers * pitch
-      expect ((plant.distance - believed + lap / 2).floor_mod(lap) - lap / 2).abs() <= 40 * mm
+      expect ((rig.plant.distance - believed + lap / 2).floor_mod(lap) - lap / 2).abs() <= 40 * mm
     }
 
-    plant.advance()
+    rig.plant.advance()
   }
 }
-
-type CruisingSpeed = Speed where it >= 500
 
 test "parcels of any length land on their own carriers" (
   lengths: [Length; 6],
@@ -38,15 +63,9 @@ test "parcels of any length land on their own carriers" (
   seed: Int,
 ) {
   parcels = lengths.map(length => Parcel { length, chute: 0 })
-  var plant = Plant.new(Conditions { layout, missed, seed }, parcels, 100_000)
-  var driver = Driver.new(layout, first, 2)
-  var ledger = Ledger.new(parcels.size)
-  driver.request_speed(second)
-  while plant.trips.count(trip => trip.merged_at is not none) < 4 {
-    with Hardware = edit plant, Journal = edit ledger { driver.tick() }
-    plant.advance()
-    expect plant.breach is none
-  }
+  var rig = Rig.new(Conditions { layout, missed, seed }, parcels, rate: 100_000, speed: first)
+  rig.driver.request_speed(second)
+  while rig.plant.trips.count(trip => trip.merged_at is not none) < 4 { rig.tick() }
 }
 
 test "a parcel is delivered, and one that finds the chute full goes round twice and is rejected" {
@@ -58,15 +77,9 @@ test "a parcel is delivered, and one that finds the chute full goes round twice 
   }
 
   parcels = [Parcel { length: 900, chute: 2 }, Parcel { length: 300, chute: 2 }]
-  var plant = Plant.new(conditions, parcels, 1000), ledger = Ledger.new(2)
-  var driver = Driver.new(conditions.layout, 2500, 2)
-  while not plant.is_finished() {
-    with Hardware = edit plant, Journal = edit ledger { driver.tick() }
-    plant.advance()
-    expect plant.breach is none
-  }
-
-  expect ledger.accounts.map(account => (account.fate, account.repeat_laps))
+  var rig = Rig.new(conditions, parcels, rate: 1000, speed: 2500)
+  while not rig.plant.is_finished() { rig.tick() }
+  expect rig.ledger.accounts.map(account => (account.fate, account.repeat_laps))
     == [(:delivered(2), 0), (:rejected(:chute_full), 2)]
 }
 
@@ -106,15 +119,16 @@ const ten_chutes = Layout { feeds: 1, chutes: 10, carriers: 33, chute_capacity: 
 
 // Sorts these parcels, while the loop is asked for each of these speeds in turn, 5 seconds apart.
 fn worst_errors(parcels: [Parcel], speeds: [Speed], hardship: Hardship) -> Errors {
+  conditions = Conditions { layout: ten_chutes, missed: 0, seed: 1 }
+
   // At this rate, parcels come at all points between one tag and the next.
-  var plant = Plant.new(Conditions { layout: ten_chutes, missed: 0, seed: 1 }, parcels, 1700)
-  var driver = Driver.new(ten_chutes, speeds[0], 100)
-  var ledger = Ledger.new(parcels.size), worst = Errors {}
-  while not plant.is_finished() {
-    if speeds.get(plant.now / 1000) is some(speed) { driver.request_speed(speed) }
-    with Hardware = edit plant, Journal = edit ledger { driver.tick() }
-    advance_under(hardship, edit plant, edit worst)
-    expect plant.breach is none
+  var rig = Rig.new(conditions, parcels, rate: 1700, speed: speeds[0], max_repeat_laps: 100)
+  var worst = Errors {}
+  while not rig.plant.is_finished() {
+    if speeds.get(rig.plant.now / 1000) is some(speed) { rig.driver.request_speed(speed) }
+    rig.tick_driver()
+    advance_under(hardship, edit rig.plant, edit worst)
+    expect rig.plant.breach is none
   }
 
   worst
