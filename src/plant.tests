@@ -12,6 +12,22 @@ fn started(parcels: [Parcel], layout: Layout = two_chutes) -> Plant {
   plant
 }
 
+// These delays are worked out by hand, so that they share no mistake with the driver's.
+const step_ticks = 70
+
+// A feed or a chute is three steps past its transmitter. A long parcel's middle is half a step
+// behind that of its lead carrier.
+const short_arrival = 3 * step_ticks
+const long_arrival = short_arrival + step_ticks / 2
+
+// A belt runs for 40 ticks to load, and the parcel should come aboard halfway through.
+const load_lead = 20
+
+// A parcel that's centered falls once its belt has run 600 mm, at 10 mm a tick.
+const fall_ticks = 60
+const short_discharge = short_arrival - fall_ticks
+const long_discharge = long_arrival - fall_ticks
+
 // Runs until this carrier is at this position.
 fn Plant.run_to(edit self, carrier: Size, position: Int) {
   while not 0 <= @distance_past(position, carrier, 0) < 11 * mm { @advance() }
@@ -20,9 +36,9 @@ fn Plant.run_to(edit self, carrier: Size, position: Int) {
 // Sends the parcel at the gate to this carrier, and to the next as well if `is_pair`.
 fn Plant.board(edit self, carrier: Size, is_pair: Bool, late: Int = 0) {
   @run_to(carrier, 2)
-  arrival = if is_pair { 245 } else { 210 }
+  arrival = if is_pair { long_arrival } else { short_arrival }
   for each in carrier..=carrier + Int(is_pair) {
-    @receive(2, Order { carrier: each, delay: arrival - 20, motion: :load })
+    @receive(2, Order { carrier: each, delay: arrival - load_lead, motion: :load })
   }
 
   @launch_after(0, arrival - machine.launch_ticks(@parcels[@on_feed[0]].length) + late)
@@ -49,7 +65,7 @@ test "a long parcel can't have just one carrier" {
 test "a parcel can't get on a carrier whose belt isn't running" {
   var plant = started([short])
   plant.run_to(0, 2)
-  plant.launch_after(0, 210 - machine.launch_ticks(short.length))
+  plant.launch_after(0, short_arrival - machine.launch_ticks(short.length))
   plant.run_to(0, 7)
   expect plant.breach == :misplaced
 }
@@ -94,9 +110,9 @@ test "a parcel can't get on a broken carrier, even as the second of a pair" {
   layout = Layout { ..two_chutes, broken: Set.of([Size(Int(is_long))]) }
   var plant = started([if is_long { long } else { short }], layout)
   plant.run_to(0, 2)
-  arrival = if is_long { 245 } else { 210 }
+  arrival = if is_long { long_arrival } else { short_arrival }
   if is_long {
-    plant.receive(2, Order { carrier: 0, delay: arrival - 20, motion: :load })
+    plant.receive(2, Order { carrier: 0, delay: arrival - load_lead, motion: :load })
   }
 
   plant.launch_after(0, arrival - machine.launch_ticks(plant.parcels[0].length))
@@ -128,7 +144,13 @@ fn Plant.recenter(edit self, carrier: Size) {
 }
 
 // Recenters a short parcel, orders it off, and waits until it has gone.
-fn Plant.fire(edit self, carrier: Size, transmitter: Int, side: Side, delay: Int = 150) {
+fn Plant.fire(
+  edit self,
+  carrier: Size,
+  transmitter: Int,
+  side: Side,
+  delay: Int = short_discharge,
+) {
   @recenter(carrier)
   @run_to(carrier, transmitter)
   @receive(transmitter, Order { carrier, delay, motion: :discharge(side) })
@@ -153,10 +175,10 @@ test "a parcel can go down its own chute or the reject chute, on any lap" {
 
 test "a parcel can't go anywhere else" {
   (transmitter, side, delay, breach) = each(
-    (11, Side.right, 150, Breach.missorted),
-    (11, Side.left, 220, Breach.spilled),
-    (11, Side.left, 80, Breach.spilled),
-    (15, Side.left, 150, Breach.spilled),
+    (11, Side.right, short_discharge, Breach.missorted),
+    (11, Side.left, short_discharge + step_ticks, Breach.spilled),
+    (11, Side.left, short_discharge - step_ticks, Breach.spilled),
+    (15, Side.left, short_discharge, Breach.spilled),
   )
   var plant = started([short])
   plant.board(0, false)
@@ -211,8 +233,8 @@ test "a long parcel is torn if one carrier fires alone, or a tick early" {
   var plant = started([long])
   plant.board(0, true)
   plant.run_to(0, 11)
-  (carrier, other_delay) = each((0, 0), (1, 0), (0, 186), (1, 186))
-  plant.receive(11, Order { carrier, delay: 185, motion: :discharge(:left) })
+  (carrier, other_delay) = each((0, 0), (1, 0), (0, long_discharge + 1), (1, long_discharge + 1))
+  plant.receive(11, Order { carrier, delay: long_discharge, motion: :discharge(:left) })
   if other_delay > 0 {
     plant.receive(11, Order { carrier: 1 - carrier, delay: other_delay, motion: :discharge(:left) })
   }
@@ -226,7 +248,7 @@ test "a parcel that's off center can go to the reject chute, but not to a custom
   var plant = started([short])
   plant.board(0, false)
   plant.run_to(0, transmitter)
-  plant.receive(transmitter, Order { carrier: 0, delay: 150, motion: :discharge(side) })
+  plant.receive(transmitter, Order { carrier: 0, delay: short_discharge, motion: :discharge(side) })
   plant.run_to(0, transmitter + 6)
   expect plant.breach == if transmitter == 11 { :off_center } else { none }
 }
@@ -250,7 +272,7 @@ test "a parcel can be 10 mm off center at a customer chute, and no more" {
   plant.run_to(0, 11)
   plant.receive(11, Order { carrier: 0, delay: 1, motion: :nudge(across * mm) })
   for _ in 0..5 { plant.advance() }
-  plant.receive(11, Order { carrier: 0, delay: 145, motion: :discharge(:left) })
+  plant.receive(11, Order { carrier: 0, delay: short_discharge - 5, motion: :discharge(:left) })
   plant.run_to(0, 17)
   expect plant.breach == if across.abs() <= 10 { none } else { :off_center }
 }
@@ -259,8 +281,8 @@ test "a long parcel is torn if its carriers fire to opposite sides" {
   var plant = started([long])
   plant.board(0, true)
   plant.run_to(0, 11)
-  plant.receive(11, Order { carrier: 0, delay: 185, motion: :discharge(:left) })
-  plant.receive(11, Order { carrier: 1, delay: 185, motion: :discharge(:right) })
+  plant.receive(11, Order { carrier: 0, delay: long_discharge, motion: :discharge(:left) })
+  plant.receive(11, Order { carrier: 1, delay: long_discharge, motion: :discharge(:right) })
   plant.run_to(0, 17)
   expect plant.breach == :torn
 }
@@ -277,11 +299,11 @@ test "a carrier is busy until its belt has stopped" {
 }
 
 test "a parcel only gets on during the 40 ticks that its carrier's belt runs" {
-  (delay, is_running) = each((170, false), (171, true), (210, true), (211, false))
+  (lead, is_running) = each((40, false), (39, true), (0, true), (-1, false))
   var plant = started([short])
   plant.run_to(0, 2)
-  plant.receive(2, Order { carrier: 0, delay, motion: :load })
-  plant.launch_after(0, 210 - machine.launch_ticks(short.length))
+  plant.receive(2, Order { carrier: 0, delay: short_arrival - lead, motion: :load })
+  plant.launch_after(0, short_arrival - machine.launch_ticks(short.length))
   plant.run_to(0, 7)
   expect plant.breach == if is_running { none } else { :misplaced }
 }
@@ -416,7 +438,7 @@ test "a chute's mouth is 1,600 mm long, and the reject chute's is 2,100 mm" {
   late = each(-1, 1) * (spare + each(-3, 3))
   var plant = started([short])
   plant.board(0, false)
-  plant.fire(0, transmitter, side, 150 + late)
+  plant.fire(0, transmitter, side, short_discharge + late)
   expect plant.breach == if late.abs() < spare { none } else { :spilled }
 }
 
@@ -436,10 +458,10 @@ test "a parcel that's off center falls early or late, by the time that its belt 
   plant.run_to(0, 11)
   plant.receive(11, Order { carrier: 0, delay: 1, motion: :nudge(across * mm) })
   plant.run_to(0, 15)
-  plant.receive(15, Order { carrier: 0, delay: 150, motion: :discharge(:right) })
+  plant.receive(15, Order { carrier: 0, delay: short_discharge, motion: :discharge(:right) })
   ordered_at = plant.now
   while not plant.is_finished() { plant.advance() }
-  expect plant.now - ordered_at == 150 + ticks
+  expect plant.now - ordered_at == short_discharge + ticks
 }
 
 test "a packer takes the whole of the packing time over each parcel" {
