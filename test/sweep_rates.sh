@@ -1,17 +1,7 @@
 #!/bin/sh
 # Checks the built program's sweeps against limits that can be worked out by hand.
 set -eu
-
-# Checks that a sweep with the remaining options recommends a rate from $1 to $2.
-expect_rate() {
-  low=$1
-  high=$2
-  shift 2
-  "$PROGRAM" sweep "$@" > out
-  rate=$(tr -d , < out | awk '/^The loop can take/ { print $5 }')
-  [ "$rate" -ge "$low" ] && [ "$rate" -le "$high" ] || { cat out; exit 1; }
-  if grep 'wave is short' out; then exit 1; fi
-}
+. "$(dirname "$0")/helpers.sh"
 
 # At 3 m/s, 15,428 carriers pass in an hour. A parcel takes 1.15 of them for 1.03 laps, which
 # allows 13,025 parcels, and a minute's queue is worth 1% more.

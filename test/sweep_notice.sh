@@ -28,11 +28,11 @@ END
 
 # With a manifest, it's the rows that count.
 awk 'BEGIN { print "length_mm,chute,id"; for (i = 0; i < 100000; i++) print "300," 1 + i % 40 "," }' \
-  > long.csv
-head -n 4 long.csv > short.csv
+  > big.csv
+head -n 4 big.csv > small.csv
 ignored="sorter: ignored columns: id"
-expect_errors "$ignored" sweep --manifest short.csv --parcels 100000
-expect_errors "$(printf '%s\n' "$ignored" "$notice")" sweep --manifest long.csv
+expect_errors "$ignored" sweep --manifest small.csv --parcels 100000
+expect_errors "$(printf '%s\n' "$ignored" "$notice")" sweep --manifest big.csv
 
 # Checks that a sweep with the remaining options is refused, saying $1, and gives no notice.
 expect_refusal() {
