@@ -49,7 +49,7 @@ pub data RunOptions {
   ledger: Bool = false,                  // print a CSV row for each parcel, in place of the summary
   by_chute: Bool = false,                // print a CSV row for each chute, in place of the summary
   // ask for a new speed at this time, as in 90s=1.2. 0 stops the loop
-  change: List<(Duration, MetersPerSecond)> = [],
+  change: List<(Duration, AnyMetersPerSecond)> = [],
 } where not (ledger and by_chute), "--ledger and --by-chute can't be used together"
 
 pub RunOptions is cli.Cli { speed as "--speed M/S", change as "--change TIME=M/S" }
@@ -79,7 +79,10 @@ pub fn SweepOptions.targets(self) -> Targets {
 }
 
 // A speed as it's typed. Its `units` are the millimeters a second that machine.Speed counts.
-pub type MetersPerSecond = Decimal(3) where 0 <= it <= 3
+pub type MetersPerSecond = Decimal(3)
+
+// Neither of these narrows the other, or a refusal would give the wider one's range.
+pub type AnyMetersPerSecond = MetersPerSecond where 0 <= it <= 3
 pub type CruisingMetersPerSecond = MetersPerSecond where 0.5 <= it <= 3
 
 // It has no upper limit, so that any number that's too high is refused with the loop's own count.

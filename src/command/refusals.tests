@@ -5,8 +5,8 @@ import ../main { breaking, expect_refusal, run_on, small, three_chutes, three_fo
 
 test "an option that's out of range is refused, by name" with scenarios {
   (arguments, complaint) = each(
-    ("--speed 3.001", "--speed"),
-    ("--speed 0.499", "--speed"),
+    ("--speed 3.001", "--speed must be 0.5 to 3"),
+    ("--speed 0.499", "--speed must be 0.5 to 3"),
     ("--rate 0", "--rate"),
     ("--missed 90.01", "--missed"),
     ("--pack-time=-1s", "--pack-time"),
