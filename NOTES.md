@@ -36,9 +36,7 @@
 - The ledger has its `delivered_to` column even if every spare is idle.
 
 ### Sweeps
-- "Carriers in use" is the share of carriers that leave the last feed loaded, over the whole run.
-- A sweep tries 1 to 3 m/s in steps of 0.5, and each rate in steps of 100 an hour, with one seed. The top rate is that at which carriers pass, broken or not. Of speeds that tie, it recommends the slowest.
-- The parcels with no chute that a sweep does accept show in its "Rejected" column, but use up none of `--max-rejects`.
+- Every run of a sweep has the same seed.
 - The line about luck comes straight after the recommended rate, and says "tries" even of one.
 - For the pile-up warning, a packer's share of a team's deliveries isn't rounded to whole parcels. The time that the carriers need is multiplied by the number of all carriers, and divided by the number that work. Only the result is rounded, down to a 5 ms tick.
 - The chute that overflows most is picked from the run at the recommended speed's next rate up. A sweep that recommends nothing names no chute.

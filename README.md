@@ -1,11 +1,15 @@
 # sorter
 
-Finds how hard a cross-belt sorting loop can be run, by running a carrier driver against a simulated loop that slips, changes speed and misses sensor readings. The driver measures each parcel, reserves one or two carriers, times the feed belt, recenters the parcel and fires it at its chute.
+This command tells you how many parcels an hour a sorting loop can take, so that you know before a busy day, such as a holiday sale. It simulates the loop along with the program that controls it, which is called the driver. The simulated loop slips, changes speed and misses sensor readings, as a real one does.
 
-Build it with `stet build -o tmp/sorter`. `tmp/sorter --help` lists the options for the machine and the parcels.
+The loop is a ring of **carriers**, each of which is a small belt that runs sideways. A parcel waits its turn for a **feed**, which is a belt that measures it and merges it onto one carrier, or onto two if it's long. A scanner reads its label, and its carriers move it to their middle and then fire it into the **chute** that the label names, where a **packer** takes it out.
 
-## How hard can it run?
-`sweep` finds the highest rate at each speed at which no parcel waits more than a minute to get on, and no more than 0.5% are rejected despite a good label. `--max-wait` and `--max-rejects` change those targets.
+If the chute is full or a reading was missed, the parcel stays on and goes round again, which is a **repeat lap**. If two repeat laps don't help, or its label can never be right, it's **rejected** down a chute that's kept for that. All the parcels that you give the loop are called a **wave**.
+
+## How hard can the loop run?
+Build the command with `stet build -o tmp/sorter`. The options for the machine and the parcels are listed by `tmp/sorter sweep --help` and `tmp/sorter run --help`.
+
+Its main job is `sweep`, which finds the highest rate at each speed that meets two targets. No parcel may wait more than a minute to get on, and no more than 0.5% may be rejected despite a good label. `--max-wait` and `--max-rejects` change those targets. This sweep makes up 20,000 parcels, and gives each packer 15 seconds for a parcel.
 
     $ tmp/sorter sweep --pack-time 15s
       Speed  Parcels an hour  Repeat laps  Rejected  Carriers in use  Limited by
@@ -18,43 +22,33 @@ Build it with `stet build -o tmp/sorter`. `tmp/sorter --help` lists the options 
     The loop can take 9,200 parcels an hour, at 3.0 m/s.
     Above that rate, chute 29 overflows most.
 
-A rate can meet the targets by chance. So at the speed that it recommends, a sweep also tries the same wave at the ten next lower rates, in steps of 100 and down to 100, and says if any misses either target.
+### Reading the table
+Each row is about the best run at one speed. It has dashes if no rate met the targets there.
+
+| Column | What it tells you |
+|-|-|
+| Speed | This is how fast the loop runs. A sweep tries 1 to 3 m/s, in steps of 0.5. |
+| Parcels an hour | This is the highest rate that met both targets. Rates are tried in steps of 100, up to the rate at which carriers pass. |
+| Repeat laps | This is how many times a parcel went round again, over the whole wave. |
+| Rejected | This is the share of all parcels that were rejected. It can be above `--max-rejects`, since it includes those with a bad label or no chute on the loop, which don't count against that target. |
+| Carriers in use | This is the share of carriers that left the last feed loaded, over the whole run. |
+| Limited by | This is what rules out the next rate up. It's "rejects" if too many were rejected, and otherwise "queue at the feeds" if a parcel waited too long. It's "number of carriers" if the highest rate that's tried met both targets. |
+
+### Reading the verdict
+Below the table, a sweep recommends the highest rate that it found, at the slowest speed that takes it. Up to three more lines can follow.
+
+**The line about luck.** A rate can meet the targets by chance. So at the speed that it recommends, a sweep also tries the same wave at the ten next lower rates, in steps of 100 and down to 100, and says if any misses either target.
 
     $ tmp/sorter sweep --missed 14 | tail -n 2
     The loop can take 9,800 parcels an hour, at 3.0 m/s.
     Lower rates missed a target in 9 of 10 tries, so this one may be luck.
 
-A short wave can pile up in the queue, on the loop or in the chutes, at a rate that couldn't be kept up. The sweep warns of that if the feeds, the carriers or the busiest packer needed over 5% more time than the wave took to arrive. A chute's packer and those of its spares count as a team, sharing their deliveries evenly, and only the working carriers share the carriers' load. To find the rate that lasts, give it more parcels.
+**The pile-up warning** says "This wave is short enough to pile up". A wave of few parcels can pile up in the queue, on the loop or in the chutes, at a rate that couldn't be kept up. The sweep warns of that if the feeds, the carriers or the busiest packer needed over 5% more time than the wave took to arrive. A chute's packer and those of its spares count as a team, sharing their deliveries evenly, and only the working carriers share the carriers' load. To find the rate that lasts, give it more parcels.
 
-A sweep refuses a manifest in which more than `--max-rejects` percent of the parcels name a chute above `--chutes`, whatever their labels. It says how many do, and the highest chute that's named. `run` just rejects those parcels.
-
-## Which sweeps are slow?
-A sweep of 100,000 parcels or more that isn't refused says this on standard error, before it starts searching.
-
-    sorter: a sweep of this many parcels can take minutes
-
-It tries every rate from the top down and skips none, but gives up on a run as soon as it has missed a target. So it's slow when the answer is a low rate or none, since more rates are tried and a low one takes longer to simulate. It's slowest when those runs only miss near their end. These times are on four cores.
-
-| Sweep | Its answer | Time |
-|-|-|-|
-| `sweep` | 12,900 an hour | 0.3 seconds |
-| `sweep --parcels 100000` | 12,800 an hour | 1 second |
-| `sweep --parcels 1000000`, which needs 550 MB | 12,800 an hour | 9 seconds |
-| `sweep --parcels 100000 --repeat-laps 0` | no rate | 30 seconds |
-| `sweep --parcels 200000 --missed 14` | 500 an hour | 1.9 minutes |
-| `sweep --parcels 1000000 --max-wait 3s` | no rate | 2.2 minutes |
-| `sweep --parcels 1000000 --repeat-laps 0` | no rate | 5 minutes |
-| A million parcels that end with a bulk order for one chute | 700 an hour | 8.6 minutes |
-| 2,000 parcels on a huge loop that's mostly broken | no rate | 3.6 minutes |
-
-These are the last two. The huge loop's wave is short, so it gets no notice.
-
-    $ awk 'BEGIN { print "length_mm,chute"; for (i = 0; i < 1000000; i++) print "300," (i < 990000 ? 1 + i % 40 : 7) }' > tmp/late.csv
-    $ tmp/sorter sweep --manifest tmp/late.csv
-    $ tmp/sorter sweep --feeds 64 --chutes 10000 --carriers 100000 --parcels 2000 $(seq -f --broken=%.0f 1 80000)
+**The chute that overflows most** is named when full chutes are what holds the rate down. You can then [relieve it with spare chutes](#finding-a-busy-chute-and-relieving-it).
 
 ## What happens to the parcels?
-`run` tries one speed and rate. This one stops the loop for a minute.
+The other command is `run`, which tries one speed and one rate, and reports what became of the parcels. This run stops the loop for a minute, after half an hour.
 
     $ tmp/sorter run --speed 3 --rate 9200 --pack-time 15s --change 30m=0 --change 31m=3
     Admitted                 20,000
@@ -75,7 +69,18 @@ These are the last two. The huge loop's wave is short, so it gets no notice.
     Carriers in use          72.38%
     Longest wait            0:01:02
 
-Both commands make up 20,000 parcels, unless you give them your own, in order of arrival. A length is from 100 to 1,200 mm, and chutes are numbered from 1. The label is optional, and is `clear`, `damaged` or `double`. Capitals don't matter, and nor do spaces around a cell. A row whose cells hold nothing but spaces and tabs is skipped, however many cells it has, even above the header. Line numbers in messages still count it.
+The reasons for the rejects and for the repeat laps are listed under each. With `--ledger`, a run prints a CSV row for each parcel in place of this summary, as the next example shows.
+
+Both commands exit with 2 for a wrong option or manifest.
+
+## Sorting your own parcels
+Both commands make up 20,000 parcels, unless you give them your own with `--manifest`. A manifest is a CSV file with a header, and then a row for each parcel in order of arrival.
+
+| Column | What it holds |
+|-|-|
+| `length_mm` | The parcel's length is a whole number of millimeters, from 100 to 1,200. |
+| `chute` | This is the chute that its label names. Chutes are numbered from 1. |
+| `label` | The label is `clear`, `damaged` if it can't be read, or `double` if the box has two. It's clear if the cell is empty or the column is left out. |
 
     $ printf 'length_mm,chute,label\n300,1,\n1100,4,\n450,2,damaged\n' > tmp/wave.csv
     $ tmp/sorter run --manifest tmp/wave.csv --ledger
@@ -83,6 +88,8 @@ Both commands make up 20,000 parcels, unless you give them your own, in order of
     1,300,1,delivered,,0,1680
     2,1100,4,delivered,,0,1700
     3,450,2,rejected,label not read,2,1720
+
+Capitals don't matter, and nor do spaces around a cell. A row whose cells hold nothing but spaces and tabs is skipped, however many cells it has, even above the header. Line numbers in messages still count it.
 
 A second `length_mm`, `chute` or `label` column is refused. Other columns are ignored, even if they share a name, and one line on standard error names them. Look there for a misspelled heading: with `labels`, every label counts as clear.
 
@@ -92,7 +99,7 @@ A quoted cell can have a line break, as an address may. But two stray quotes, su
 
     sorter: the row on line 3 spans several lines, so check its quotes
 
-A million parcels take about 3 seconds and 120 MB to run. The exit code is 2 for a wrong option or manifest.
+A sweep refuses a manifest in which more than `--max-rejects` percent of the parcels name a chute above `--chutes`, whatever their labels. It says how many do, and the highest chute that's named. `run` just rejects those parcels.
 
 ## Finding a busy chute, and relieving it
 This wave has 20,000 parcels for 48 chutes, and 14% of them are for chute 45.
@@ -151,6 +158,33 @@ A sweep tries the same speeds and rates as it does with none broken, and "Carrie
 
 `--broken` is refused if it names a carrier twice, or one that the loop doesn't have, or leaves none working. For a number that's too high, the message says how many carriers there are.
 
+## How long does it take?
+A million parcels take about 3 seconds and 120 MB to run. A sweep makes many runs, so it can take much longer.
+
+A sweep of 100,000 parcels or more that isn't refused says this on standard error, before it starts searching.
+
+    sorter: a sweep of this many parcels can take minutes
+
+A sweep tries every rate from the top down and skips none, but gives up on a run as soon as it has missed a target. So it's slow when the answer is a low rate or none, since more rates are tried and a low one takes longer to simulate. It's slowest when those runs only miss near their end. These times are on four cores.
+
+| Sweep | Its answer | Time |
+|-|-|-|
+| `sweep` | 12,900 an hour | 0.3 seconds |
+| `sweep --parcels 100000` | 12,800 an hour | 1 second |
+| `sweep --parcels 1000000`, which needs 550 MB | 12,800 an hour | 9 seconds |
+| `sweep --parcels 100000 --repeat-laps 0` | no rate | 30 seconds |
+| `sweep --parcels 200000 --missed 14` | 500 an hour | 1.9 minutes |
+| `sweep --parcels 1000000 --max-wait 3s` | no rate | 2.2 minutes |
+| `sweep --parcels 1000000 --repeat-laps 0` | no rate | 5 minutes |
+| A million parcels that end with a bulk order for one chute | 700 an hour | 8.6 minutes |
+| 2,000 parcels on a huge loop that's mostly broken | no rate | 3.6 minutes |
+
+These commands make the last two. The huge loop's wave is short, so it gets no notice.
+
+    $ awk 'BEGIN { print "length_mm,chute"; for (i = 0; i < 1000000; i++) print "300," (i < 990000 ? 1 + i % 40 : 7) }' > tmp/late.csv
+    $ tmp/sorter sweep --manifest tmp/late.csv
+    $ tmp/sorter sweep --feeds 64 --chutes 10000 --carriers 100000 --parcels 2000 $(seq -f --broken=%.0f 1 80000)
+
 ## Limits
 - **Even with no warning, a longer wave can need a lower rate.** With the odd carriers from 3 to 101 broken, a sweep recommends 800 an hour with no warning, and 400 with `--parcels 200000`.
 - **A wave with a long parcel is refused if no two adjacent carriers work,** since a parcel over 500 mm could then never get on. The last carrier is adjacent to carrier 1. A wave of only short parcels still runs.
@@ -170,7 +204,13 @@ A sweep tries the same speeds and rates as it does with none broken, and "Carrie
 ## How it works
     tag reader -> feeds -> scanner and gauge -> customer chutes -> reject chute -> back round
 
-src/driver.stet runs every 5 ms, and sees the machine only through src/hardware.stet. It keeps its parcels in a fixed ring (src/ring.stet). A carrier gets its order three positions early, and then counts down on its own timer. So the driver commits to the loop's motion 5 seconds ahead (src/motion.stet), and gives no orders when it has missed too many tags to be sure of its position (src/odometer.stet). src/plant.stet is the simulated machine, and src/machine.stet has its dimensions. src/spares.stet chooses, before a run, the chute that each spare serves.
+The driver, in src/driver.stet, runs every 5 ms, and sees the machine only through src/hardware.stet. It keeps its parcels in a fixed ring (src/ring.stet). It knows where the loop is from a tag on each carrier, and the gauge tells it how far off center a parcel is. A carrier gets its order from a transmitter three positions early, and then counts down on its own timer. So the driver commits to the loop's motion 5 seconds ahead (src/motion.stet), and gives no orders when it has missed too many tags to be sure of its position (src/odometer.stet).
+
+The simulated machine is src/plant.stet, and src/machine.stet has its dimensions. src/simulation.stet runs the driver against it, src/sweep.stet searches among such runs, and src/report.stet puts the results into words.
+
+Before a run, src/manifest.stet reads the parcels, src/options.stet turns the command line into settings, and src/spares.stet chooses the chute that each spare serves. The reasons to refuse those options are in src/options/refusals.stet.
+
+Each module's tests are beside it. The tests of the whole command are in src/command/, with a file for each subject, and the scripts in test/ try the built program.
 
 ## What's proved
 The proofs say what the driver never does. They don't say that it delivers a parcel whenever it could, or that a sweep's rate is right. Those are [only tested](#whats-only-tested).
