@@ -213,7 +213,7 @@ Before a run, src/manifest.stet reads the parcels, src/options.stet turns the co
 Each module's tests are beside it. The tests of the whole command are in src/command/, with a file for each subject, and the scripts in test/ try the built program.
 
 ## What's proved
-The proofs say what the driver never does. They don't say that it delivers a parcel whenever it could, or that a sweep's rate is right. Those are [only tested](#whats-only-tested).
+The proofs, which `stet prove` checks, hold for every input. They say what the driver never does. They don't say that it delivers a parcel whenever it could, or that a sweep's rate is right. Those are [only tested](#whats-only-tested).
 
 **The driver.** These are about its records and the orders that it gives, whatever its sensors say.
 - A reservation never takes a carrier from another parcel.
@@ -228,42 +228,45 @@ The proofs say what the driver never does. They don't say that it delivers a par
 - Orders only go out from a position that has a transmitter.
 - Nothing is ordered, launched, scanned or gauged unless the driver is sure where the loop is. That means that, by its odometer, the last tag was at most 2,900 mm ago, and the carriers are at most 100 mm past their positions.
 
-**The timing margin.** This assumes that the loop slips by at most 1%, that a tag which is read is the right one, and that one is read at least every 40 laps.
+**The timing margin.** Each of these is proved by itself, for one tick or one order. They assume that the loop slips by at most 1%, that a tag which is read is the right one, and that one is read at least every 40 laps.
 - The loop is always driven as it was planned, and a new speed never alters what's been planned.
 - Each update keeps the odometer within 7.65 mm of the truth, plus 1% of the distance since the last tag.
 - With the odometer that close, each load and discharge is timed for a moment when the middle of the parcel's carriers is within 77 mm of the feed or the chute. The longest parcel has 100 mm to spare at each end of its carriers.
 
-Those three are proved separately, each for one tick or one order. That they add up over a whole run, that the ring turns in step with the odometer, and that a parcel falls within its chute's mouth are only tested.
-
-**The options.** These are about a run's settings. That the settings then take effect, and all messages and exit codes, are only tested.
+**The options.** These are about a run's settings.
 - The options for the machine, the missed readings, the repeat laps and the sweep's targets are copied faithfully into the settings.
-- Just the carriers that `--broken` names are marked as broken. Which carrier on the simulated loop has each number is only tested.
-- `--broken` is never accepted if it has a repeat or a number that's too high, leaves none working, or leaves no adjacent pair for a wave with a long parcel. That every other list is accepted is only tested.
-- When the spares are shared out, a chute that's given a number gets exactly that many. No spare is left idle while a chute that wasn't given a number has clear-labeled parcels. Reading `--give`, that the rest go by demand, and how spares are numbered are only tested.
+- Just the carriers that `--broken` names are marked as broken.
+- `--broken` is never accepted if it has a repeat or a number that's too high, leaves none working, or leaves no adjacent pair for a wave with a long parcel.
+- When the spares are shared out, a chute that's given a number gets exactly that many. No spare is left idle while a chute that wasn't given a number has clear-labeled parcels.
 
-**The reports.** These are about the figures. Printing them is only tested.
-- Each chute's `delivered` and `rejected_full` match the parcels' recorded fates. They add up to the number delivered and the number rejected as "chute full". `turned_away` over a whole run is only tested.
+**The reports.** These are about the figures, before they're printed.
+- Each chute's `delivered` and `rejected_full` match the parcels' recorded fates. They add up to the number delivered and the number rejected as "chute full".
 - At each speed, a chute is picked as overflowing just when rejects are the limit, and "chute full" makes up at least half of those that count at the next rate up.
-- The chute that overflows most is the one with the highest `rejected_full`, and the lowest numbered in a tie. That the one a sweep prints comes from the right speed and rate is only tested.
+- The chute that overflows most is the one with the highest `rejected_full`, and the lowest numbered in a tie.
 - A sweep gives no answer if more than `--max-rejects` percent of the parcels have no chute on the loop. That check never refuses a smaller share.
 - A sweep of 100,000 parcels or more says that it can take minutes, once, before it searches. A shorter one, one that's refused and a run never do.
-- A sweep counts a miss among the lower rates just when, at the recommended speed, its run of one of the ten next lower rates is given up. Which speed is recommended, that a run is given up just when it misses a target, and the numbers in the line about luck are only tested.
-- At each speed, the pile-up warning is judged at the very rate that's found. The rule for the warning is only tested.
+- A sweep recommends a rate just when it has found one at some speed.
+- A sweep counts a miss among the lower rates just when, at the recommended speed, its run of one of the ten next lower rates is given up.
+- At each speed, the pile-up warning is judged at the very rate that's found.
+
+**Manifests.** A row that's skipped as blank has no line break in any of its cells.
 
 ## What's checked on every run
 That the driver's records and orders match the physical parcels isn't proved. The simulated machine knows where everything really is, and stops the program if a parcel misses its carriers or its chute, shares a carrier, is torn between two, or enters a customer chute that's full or doesn't serve its label, or if an order is sent out of range or to a broken carrier. A parcel that's put on a broken carrier counts as missing its carriers. At the end, the driver's accounts have to match where each parcel landed and how many laps it made.
 
-It's proved that a run gives no result if either check finds a fault. That the checks find the faults is only tested. Neither looks at the reason that's given for a reject or a repeat lap.
+It's proved that a run gives no result if either check finds a fault. Neither check looks at the reason that's given for a reject or a repeat lap.
 
 ## What's only tested
-- **The driver against those checks,** with generated waves, spares, broken carriers, speed changes, stops and up to 90% missed readings. Other tests force the worst slip, the longest blind run and the longest parcels together. Parcels then board over 70 mm off, and still land in their chutes.
-- **Rejects and repeat laps.** A parcel with nothing in its way is delivered on its first lap. Any other goes round again or is rejected when it should be, with the right reason.
-- **The simulated machine.** Its checks catch a bad driver, at the stated tolerances. Its loop slips over the whole range, each sensor misses its share of readings, and parcels board off center.
-- **The command.** Each option has its effect on a run or a sweep, and a description in the help.
-- **Spares.** A parcel takes the first chute with room, and the lower of a facing pair. The rows of `--by-chute` agree with the ledger and the summary, on generated runs.
-- **Broken carriers.** A feed takes the next free one that works, and a long parcel gets its turn at the only working pair. Their tags are still read.
-- **A manifest's other columns.** They change no answer, and each one that has a heading is named.
-- **A manifest's blank rows.** They change nothing but the line numbers in messages.
-- **A manifest's line breaks.** The first row with one inside a cell is named, by the line on which it starts.
-- **The sweep.** The rate that it finds meets the targets, and no higher one does. The line about luck comes just when one of the ten next lower rates misses a target, and its numbers match whole runs at those rates.
-- Measuring, that no feed is starved, that a nudge really centers a parcel, that every parcel leaves the loop in the end, reading a manifest, and the reports.
+These are tried on chosen and generated inputs, by `stet test --scripts`.
+
+- **The driver passes those checks** with generated waves, spares, broken carriers, speed changes, stops and up to 90% missed readings. It measures parcels correctly, starves no feed, really centers a parcel when it nudges it, and gets every parcel off the loop in the end.
+- **The timing margin holds over a whole run.** The three proved parts add up, the ring turns in step with the odometer, and a parcel falls within its chute's mouth. Some tests force the worst slip, the longest blind run and the longest parcels together. Parcels then board over 70 mm off, and still land in their chutes.
+- **Rejects and repeat laps happen when they should,** with the right reason. A parcel with nothing in its way is delivered on its first lap.
+- **The checks on every run find the faults.** The simulated machine catches a bad driver, at the stated tolerances. Its loop slips over the whole range, each sensor misses its share of readings, and parcels board off center.
+- **Each option has its effect** on a run or a sweep, and a description in the help. The messages and exit codes are right, and so is the choice of which mistake to report when there are several.
+- **The reports print their figures correctly.** The rows of `--by-chute`, with `turned_away`, agree with the ledger and the summary on generated runs.
+- **Spares work as described.** `--give` is read correctly, the other spares go by demand, and they're numbered in order. A parcel takes the first chute with room, and the lower of a facing pair.
+- **Broken carriers work as described.** Each number names the right carrier on the simulated loop, and a `--broken` list with no mistake is accepted. A feed takes the next free carrier that works, and a long parcel gets its turn at the only working pair. A broken carrier's tag is still read.
+- **A manifest is read correctly.** Other columns change no answer, and each one that has a heading is named. Blank rows change nothing but the line numbers in messages. The first row with a line break in a cell is named, by the line on which it starts.
+- **A sweep finds the right rate.** That rate meets the targets, and no higher one does. A run is given up just when it misses a target, and the right speed is recommended.
+- **A sweep's verdict is right.** The line about luck comes just when one of the ten next lower rates misses a target, and its numbers match whole runs at those rates. The pile-up warning follows its rule, and the chute that's named comes from the right speed and rate.
