@@ -208,7 +208,7 @@ The driver, in src/driver.stet, runs every 5 ms, and sees the machine only throu
 
 The simulated machine is src/plant.stet, and src/machine.stet has its dimensions. src/simulation.stet runs the driver against it, src/sweep.stet searches among such runs, and src/report.stet puts the results into words.
 
-Before a run, src/manifest.stet reads the parcels, src/options.stet turns the command line into settings, and src/spares.stet chooses the chute that each spare serves. The reasons to refuse those options are in src/options/refusals.stet.
+Before a run, src/manifest.stet reads the parcels, src/options.stet turns the command line into settings, and src/spares.stet chooses the chute that each spare serves. The refusals that depend on several options, or on the wave, are in src/options/refusals.stet.
 
 Each module's tests are beside it. The tests of the whole command are in src/command/, with a file for each subject, and the scripts in test/ try the built program.
 
